@@ -1,0 +1,40 @@
+// Exact amounts of money, and the arithmetic on them that can round or overflow.
+
+// Ledgers keep sen, so there are two decimal places.
+pub type Rupiah = Decimal(2)
+
+// A balance, a cost or a payment. Any two of these can be subtracted without overflow.
+pub type Amount = Rupiah where it >= 0
+
+type Percentage = Decimal(4)
+pub type Percent = Percentage where 0 <= it <= 100
+
+// A total is beyond what a Rupiah can hold, which is about 92 quadrillion.
+pub data TooLarge {}
+
+TooLarge is Shown {
+  fn text(self) -> Text { "the amounts add up to more than 92 quadrillion rupiah" }
+}
+
+// Adds up an amount for each item. Only the total has to fit, so the items' order doesn't matter.
+pub fn total<T>(items: [T], amount_of: pure fn(T) -> Rupiah) -> Rupiah fails TooLarge {
+  claim if succeeds { result == items.sum(amount_of) }
+
+  var sen: i128 = 0
+  for at, item in items {
+    invariant sen == items[..at].sum(amount_of).units
+
+    sen += amount_of(item).units
+  }
+
+  Rupiah.units(Int.of(sen) else fail TooLarge {})
+}
+
+// Returns a percentage of the amount, to the nearest sen. Half a sen rounds away from zero, so a
+// debit and the credit that reverses it cancel out.
+pub fn percent_of(amount: Rupiah, percent: Percent) -> Rupiah {
+  claim min(amount, 0) <= result <= max(amount, 0)
+  claim if percent == 100 { result == amount }
+
+  amount.mul_div_decimal(percent, Percentage(100), :half_up) else never
+}
