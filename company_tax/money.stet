@@ -6,7 +6,7 @@ pub type Rupiah = Decimal(2)
 // A balance, a cost or a payment. Any two of these can be subtracted without overflow.
 pub type Amount = Rupiah where it >= 0
 
-type Percentage = Decimal(4)
+pub type Percentage = Decimal(4)
 pub type Percent = Percentage where 0 <= it <= 100
 
 // A total is beyond what a Rupiah can hold, which is about 92 quadrillion.

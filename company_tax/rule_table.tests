@@ -1,0 +1,42 @@
+import ./money { Percent }
+
+data Levy { percent: Percent }
+Levy is csv.Csv
+
+fn levies(text: Str) -> RuleTable<Levy> { RuleTable<Levy>.read("levies", text) }
+
+fn refusal(text: Str) -> Text {
+  _ = levies(text) catch e { return "{e}" }
+  "accepted"
+}
+
+test "a row holds from its year until a later one replaces it, in any order" {
+  rules = levies("name,from_year,percent\nbase,2020,22\nbase,2009,28\nbase,2010,25\nlow,2021,1\n")
+  expect rules.in_force("base", 2009).percent == 28
+  expect rules.in_force("base", 2019).percent == 25
+  expect rules.in_force("base", 2020).percent == 22
+  expect rules.in_force("base", 9999).percent == 22
+}
+
+test "there's no rule before the first row, or for another name" {
+  rules = levies("name,from_year,percent\nbase,2020,22\n")
+  expect rules.in_force("base", 2019) fails NoRule { title: "levies", name: "base", year: 2019 }
+  expect rules.in_force("Base", 2020) fails NoRule { name: "Base", .. }
+}
+
+test "a spreadsheet's semicolons, decimal commas, blank rows and notes are read" {
+  rules = levies("name;from_year;percent;note\r\n;;;\r\n base ;2020;12,5;see Art. 17, 31E\r\n")
+  expect rules.in_force("base", 2020).percent == 12.5
+}
+
+test "a mistake in a table is refused, and the message says where it is" {
+  expect refusal("name,from_year,percent\nbase,2020,22\nbase,2020,25\n")
+    == `the levies table: "base" has two rows from 2020`
+  expect refusal("name,from_year,percent\nbase,2020,101\n")
+    == "the levies table: percent: must be 0 to 100, on line 2"
+  expect refusal("name,from_year,percent\n,2020,10\n")
+    == "the levies table: name: can't be blank, on line 2"
+  expect refusal("name,from_year,precent\nbase,2020,22\n").contains("percent: there's no column")
+  expect refusal("name;from_year;percent\nbase;2020;1.000\n")
+    .contains("should be a comma, on line 2")
+}
