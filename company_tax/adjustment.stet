@@ -1,0 +1,19 @@
+// One line of the reconciliation from accounting profit to taxable income.
+import json { Json }
+import ./money { Rupiah }
+
+pub table AdjustmentKind  | title: Str {
+  disallowed_expense      | "Disallowed expense"
+  separately_taxed_income | "Separately taxed income"
+  exempt_income           | "Exempt income"
+  book_asset_entry        | "Book figure replaced"
+}
+
+pub data Adjustment {
+  kind: AdjustmentKind,
+  subject: Text,   // The account, asset or loss that it's about.
+  basis: Text,     // The legal reference from the rule's row.
+  amount: Rupiah,  // A positive amount raises taxable income.
+}
+
+pub Adjustment is Json
