@@ -7,6 +7,8 @@ pub table AdjustmentKind  | title: Str {
   separately_taxed_income | "Separately taxed income"
   exempt_income           | "Exempt income"
   book_asset_entry        | "Book figure replaced"
+  tax_depreciation        | "Tax depreciation"
+  tax_disposal            | "Tax gain or loss on disposal"
 }
 
 pub data Adjustment {

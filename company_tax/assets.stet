@@ -1,0 +1,162 @@
+// Tax depreciation, and gains and losses on disposal (Article 11 of the Income Tax Law).
+import csv
+import json { Json }
+import time { YearMonth }
+import ./adjustment { Adjustment }
+import ./money { Amount, Percent, Rupiah }
+import ./rule_table { RuleTable }
+
+pub type Method = straight_line | declining_balance
+
+pub data Disposal { month: YearMonth, proceeds: Amount }
+
+pub data Asset {
+  id: Text,
+  class: Text,  // A row of the assets table.
+  method: Method,
+  in_service: YearMonth,  // The first month that's depreciated.
+  cost: Amount,
+  // The tax depreciation of all earlier years. It has no default, since an old asset that was taken
+  // for a new one would be depreciated twice.
+  depreciated: Amount,
+  disposal: Disposal? = none,
+} where depreciated <= cost, "is depreciated by more than its cost"
+
+pub Asset is Json
+
+pub type LifeYears = Int where 1 <= it <= 9999
+
+pub data AssetRule {
+  life_years: LifeYears,
+  straight_line_percent: Percent?,  // A blank rate means that the class can't use that method.
+  declining_balance_percent: Percent?,
+  is_disposal_taxed_separately: Bool,
+  basis: Text,
+}
+
+pub AssetRule is csv.Csv
+
+// What happened to one asset in the tax year.
+pub data AssetYear {
+  asset: Asset,  // As it was when the year began.
+  depreciation: Amount,
+  value_left: Amount,  // Its tax value when the year ended, or when it was disposed of.
+  taxed_gain: Rupiah,  // On its disposal. A loss is negative.
+  basis: Text,
+}
+
+pub AssetYear is Json
+
+pub table AssetFault      | message: Str {
+  listed_twice            | "is listed twice"
+  method_not_allowed      | "has a method that its class doesn't allow"
+  not_yet_in_service      | "goes into service after this tax year"
+  depreciated_too_early   | "is new this year, so it can't have earlier depreciation"
+  outlived                | "was past its useful life before this year, but isn't fully depreciated"
+  disposal_outside_year   | "has a disposal outside this tax year"
+  disposal_before_service | "has a disposal before it went into service"
+}
+
+pub data BadAsset { id: Text, fault: AssetFault }
+
+BadAsset is Shown {
+  fn text(self) -> Text { "asset \"{@id}\" {@fault.message}" }
+}
+
+// Depreciates each asset for the twelve months that begin with `start`.
+pub fn depreciate_all(
+  assets: [Asset],
+  rules: RuleTable<AssetRule>,
+  start: YearMonth,
+) -> List<AssetYear> {
+  claim if succeeds {
+    result.size == assets.size and every at in 0..assets.size {
+      result[at].asset == assets[at] and stays_within_cost(result[at])
+    }
+  }
+
+  var ids = Set<Str>(), years = List<AssetYear>()
+  for asset in assets {
+    if ids.has(asset.id) { fail BadAsset { id: asset.id, fault: :listed_twice } }
+    ids.add(asset.id)
+
+    rule = rules.in_force(asset.class, asset.in_service.year)
+    years.push(depreciate(asset, rule, start) catch fault { fail BadAsset { id: asset.id, fault } })
+  }
+
+  years
+}
+
+// The cost is split between earlier depreciation, this year's and the value that's left, none of
+// which is negative, and a disposal deducts no more than that value.
+pub spec fn stays_within_cost(year: AssetYear) -> Bool {
+  year.asset.depreciated + year.depreciation + year.value_left == year.asset.cost
+    and year.depreciation >= 0
+    and year.value_left >= 0
+    and -year.taxed_gain <= (if year.asset.disposal is none { 0 } else { year.value_left })
+}
+
+fn depreciate(asset: Asset, rule: AssetRule, start: YearMonth) -> AssetYear fails AssetFault {
+  claim if succeeds { result.asset == asset and stays_within_cost(result) }
+
+  // Ages are in months. An asset that goes into service during the year starts at a negative age.
+  life = rule.life_years * 12
+  opening_age = asset.in_service.months_until(start)
+  closing_age = asset.closing_age(start)
+  opening_value = asset.cost - asset.depreciated
+  if opening_age <= -12 { fail :not_yet_in_service }
+  if closing_age < 0 { fail :disposal_before_service }
+  if opening_age <= 0 and asset.depreciated > 0 { fail :depreciated_too_early }
+  if opening_age >= life and opening_value > 0 { fail :outlived }
+
+  (base, rate) = match asset.method {
+    :straight_line => (asset.cost, rule.straight_line_percent)
+    :declining_balance => (opening_value, rule.declining_balance_percent)
+  }
+
+  yearly_percent = rate else fail :method_not_allowed
+  scheduled = for_months(base, yearly_percent, closing_age - max(opening_age, 0))
+
+  // Whatever is left is written off in the year that the useful life ends.
+  depreciation = if closing_age >= life { opening_value } else { min(scheduled, opening_value) }
+  value_left = opening_value - depreciation
+  taxed_gain = if asset.disposal is some(disposal) and not rule.is_disposal_taxed_separately {
+    disposal.proceeds - value_left
+  } else {
+    0
+  }
+
+  AssetYear { asset, depreciation, value_left, taxed_gain, basis: rule.basis }
+}
+
+// Returns its age in months when the year ends, or when the month of its disposal begins.
+fn Asset.closing_age(self, start: YearMonth) -> Int fails AssetFault {
+  disposal = @disposal else return @in_service.months_until(start) + 12
+  if not (0 <= start.months_until(disposal.month) < 12) { fail :disposal_outside_year }
+  @in_service.months_until(disposal.month)
+}
+
+// Applies a yearly rate for part of a year, and rounds once, to the nearest sen.
+fn for_months(base: Amount, yearly_percent: Percent, months: Int) -> Amount {
+  require 0 <= months <= 12
+
+  base.mul_div(yearly_percent.units * months, Percent(100).units * 12, :half_up) else never
+}
+
+pub fn AssetYear.adjustments(self) -> List<Adjustment> {
+  [
+    Adjustment {
+      kind: :tax_depreciation,
+      subject: @asset.id,
+      basis: @basis,
+      amount: -@depreciation,
+    },
+    Adjustment { kind: :tax_disposal, subject: @asset.id, basis: @basis, amount: @taxed_gain },
+  ].filter(line => line.amount != 0)
+}
+
+// Returns the asset as next year begins, or none if it was disposed of.
+pub fn AssetYear.carried_forward(self) -> Asset? {
+  if @asset.disposal is not none { return none }
+  Asset { ..@asset, depreciated: @asset.depreciated + @depreciation }
+}

@@ -1,0 +1,107 @@
+import ./rule_table { NoRule }
+
+const rules_text = """
+  name,from_year,life_years,straight_line_percent,declining_balance_percent,is_disposal_taxed_separately,basis
+  group_1,1995,4,25,50,no,Art. 11
+  building,1995,20,5,,yes,Art. 11
+  too_fast,1995,4,60,100,no,
+  """
+
+fn month(year: time.Year, number: time.Month) -> YearMonth { YearMonth { year, month: number } }
+
+fn machine(cost: Amount, in_service: YearMonth, method: Method = :straight_line) -> Asset {
+  Asset { id: "machine", class: "group_1", method, in_service, cost, depreciated: 0 }
+}
+
+fn one_year(asset: Asset, start: YearMonth) -> AssetYear {
+  depreciate_all([asset], RuleTable<AssetRule>.read("assets", rules_text), start)[0]
+}
+
+// Returns each year's depreciation, carrying the asset from one year into the next.
+fn schedule(take asset: Asset, start: YearMonth, years: Int) -> List<Rupiah> {
+  var current = asset, amounts = List<Rupiah>()
+  for elapsed in 0..years {
+    year = one_year(current, month(start.year + elapsed, start.month))
+    amounts.push(year.depreciation)
+    current = year.carried_forward() else panic("it isn't disposed of")
+  }
+
+  amounts
+}
+
+test "declining balance follows the examples in the law's elucidation of Article 11" {
+  expect schedule(machine(150_000_000, month(2009, 1), :declining_balance), month(2009, 1), 5)
+    == [75_000_000, 37_500_000, 18_750_000, 18_750_000, 0]
+  expect schedule(machine(100_000_000, month(2009, 7), :declining_balance), month(2009, 1), 6)
+    == [25_000_000, 37_500_000, 18_750_000, 9_375_000, 9_375_000, 0]
+}
+
+test "straight line counts months, in a calendar year or any other" {
+  asset = machine(4_800, month(2020, 12))
+  expect schedule(asset, month(2020, 1), 6) == [100, 1_200, 1_200, 1_200, 1_100, 0]
+  expect schedule(asset, month(2020, 4), 6) == [400, 1_200, 1_200, 1_200, 800, 0]
+}
+
+test "a rate that's too high for the life stops at the cost" {
+  asset = Asset { ..machine(100, month(2020, 1)), class: "too_fast" }
+  expect schedule(asset, month(2020, 1), 4) == [60, 40, 0, 0]
+}
+
+test "over its life, an asset is depreciated by exactly its cost" (
+  cost: Amount,
+  first: time.Month,
+  method: Method,
+) {
+  expect schedule(machine(cost, month(2020, first), method), month(2020, 1), 7).sum() == cost
+}
+
+test "a disposal ends depreciation, and the value that's left is set against the proceeds" {
+  used = Asset { ..machine(4_800, month(2020, 1)), depreciated: 1_200 }
+  sold = Asset { ..used, disposal: Disposal { month: month(2021, 4), proceeds: 3_000 } }
+  year = one_year(sold, month(2021, 1))
+  expect year.adjustments().map(line => (line.kind, line.amount))
+    == [(:tax_depreciation, -300), (:tax_disposal, -300)]
+  expect year.carried_forward() is none
+
+  building = one_year(Asset { ..sold, class: "building" }, month(2021, 1))
+  expect building.depreciation == 60 and building.taxed_gain == 0
+}
+
+test "an asset that can't be right is refused" {
+  start = month(2021, 1)
+  asset = machine(100, month(2021, 6))
+  expect one_year(Asset { ..asset, class: "ship" }, start) fails NoRule { name: "ship", .. }
+  expect one_year(
+    Asset { ..asset, class: "building", method: :declining_balance },
+    start,
+  ) fails BadAsset { fault: :method_not_allowed, .. }
+  expect one_year(machine(100, month(2022, 1)), start) fails BadAsset {
+    fault: :not_yet_in_service,
+    ..,
+  }
+
+  expect one_year(machine(100, month(2017, 1)), start) fails BadAsset { fault: :outlived, .. }
+  expect one_year(Asset { ..asset, depreciated: 1 }, start) fails BadAsset {
+    fault: :depreciated_too_early,
+    ..,
+  }
+
+  expect depreciate_all(
+    [asset, asset],
+    RuleTable<AssetRule>.read("assets", rules_text),
+    start,
+  ) fails BadAsset { fault: :listed_twice, .. }
+}
+
+fn sold_in(sale: YearMonth) -> AssetYear {
+  asset = Asset { ..machine(100, month(2021, 6)), disposal: Disposal { month: sale, proceeds: 0 } }
+  one_year(asset, month(2021, 1))
+}
+
+test "a disposal has to be in the year, and not before the asset's first month" {
+  expect sold_in(month(2020, 12)) fails BadAsset { fault: :disposal_outside_year, .. }
+  expect sold_in(month(2022, 1)) fails BadAsset { fault: :disposal_outside_year, .. }
+  expect sold_in(month(2021, 5)) fails BadAsset { fault: :disposal_before_service, .. }
+  expect sold_in(month(2021, 6)).taxed_gain == -100
+  expect sold_in(month(2021, 12)).depreciation == 12.50
+}
