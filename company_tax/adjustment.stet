@@ -9,6 +9,8 @@ pub table AdjustmentKind  | title: Str {
   book_asset_entry        | "Book figure replaced"
   tax_depreciation        | "Tax depreciation"
   tax_disposal            | "Tax gain or loss on disposal"
+  loss_used               | "Earlier loss used"
+  new_loss                | "Loss of this year"
 }
 
 pub data Adjustment {

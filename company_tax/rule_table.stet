@@ -55,11 +55,12 @@ pub fn RuleTable.read<Rule: Owned + Copy + csv.Csv>(title: Str, text: Str) -> Ru
 }
 
 // Returns the latest rule of this name that starts in the year or before it.
-pub fn RuleTable.in_force<Rule: Owned + Copy>(self, name: Str, year: Year) -> Rule fails NoRule {
-  history = @versions.get(name) else fail NoRule { title: @title, name, year }
-  started = history.filter(version => version.from_year <= year)
-  latest = started.max_by(version => version.from_year)
-    else fail NoRule { title: @title, name, year }
+pub fn RuleTable.find<Rule: Owned + Copy>(self, name: Str, year: Year) -> Rule? {
+  started = (try @versions.get(name)).filter(version => version.from_year <= year)
+  started.max_by(version => version.from_year)?.rule
+}
 
-  latest.rule
+// Like `find`, for an entry that can't be assessed without its rule.
+pub fn RuleTable.in_force<Rule: Owned + Copy>(self, name: Str, year: Year) -> Rule fails NoRule {
+  @find(name, year) else fail NoRule { title: @title, name, year }
 }
