@@ -11,6 +11,7 @@ pub table AdjustmentKind  | title: Str {
   tax_disposal            | "Tax gain or loss on disposal"
   loss_used               | "Earlier loss used"
   new_loss                | "Loss of this year"
+  rounding                | "Rounding down"
 }
 
 pub data Adjustment {
