@@ -1,0 +1,79 @@
+// Credits tax that was paid in advance (Articles 28, 28A and 29 of the Income Tax Law).
+import csv
+import json { Json }
+import time { Year }
+import ./money { Amount, Rupiah }
+import ./rule_table { RuleTable }
+
+// Its kind names a row of the prepayments table.
+pub data Prepayment { kind: Text, amount: Amount }
+pub Prepayment is Json
+
+pub type Creditability = refundable | non_refundable | not_creditable
+
+pub data PrepaymentRule { credit: Creditability, basis: Text }
+pub PrepaymentRule is csv.Csv
+
+pub data Credit { prepayment: Prepayment, credit: Creditability, credited: Amount, basis: Text }
+pub Credit is Json
+
+pub data Settlement { credits: List<Credit>, due: Amount, overpaid: Amount }
+pub Settlement is Json
+
+// Credits that can't be refunded are set against the tax first, wherever they are in the list.
+pub fn settle(
+  tax: Amount,
+  prepayments: [Prepayment],
+  rules: RuleTable<PrepaymentRule>,
+  year: Year,
+) -> Settlement {
+  claim if succeeds { is_fair_settlement(result, tax, prepayments) }
+
+  var uncovered = tax, credits = List<Credit>()
+  for at, prepayment in prepayments {
+    invariant credits.size == at and every i in 0..at {
+      credits[i].prepayment == prepayments[i] and is_fair_credit(credits[i])
+    }
+
+    invariant credits.sum(line => line.credited) - refundable_total(credits) + uncovered == tax
+
+    rule = rules.in_force(prepayment.kind, year)
+    credited: Amount = match rule.credit {
+      :refundable => prepayment.amount
+      :non_refundable => min(prepayment.amount, uncovered)
+      :not_creditable => 0
+    }
+
+    if rule.credit is :non_refundable { uncovered -= credited }
+    credits.push(Credit { prepayment, credit: rule.credit, credited, basis: rule.basis })
+  }
+
+  balance = tax - money.total(credits, line => line.credited)
+  Settlement { credits, due: max(balance, 0), overpaid: max(-balance, 0) }
+}
+
+// Each prepayment is credited once, and only a refundable one can come back as an overpayment.
+pub spec fn is_fair_settlement(
+  settlement: Settlement,
+  tax: Rupiah,
+  prepayments: [Prepayment],
+) -> Bool {
+  credits = settlement.credits
+  credits.map(line => line.prepayment) == prepayments
+    and credits.all(line => is_fair_credit(line))
+    and settlement.due - settlement.overpaid == tax - credits.sum(line => line.credited)
+    and (settlement.due == 0 or settlement.overpaid == 0)
+    and settlement.overpaid <= refundable_total(credits)
+}
+
+pub spec fn is_fair_credit(line: Credit) -> Bool {
+  match line.credit {
+    :refundable => line.credited == line.prepayment.amount
+    :non_refundable => line.credited <= line.prepayment.amount
+    :not_creditable => line.credited == 0
+  }
+}
+
+pub spec fn refundable_total(credits: [Credit]) -> Rupiah {
+  credits.sum(line => if line.credit is :refundable { line.prepayment.amount } else { 0 })
+}
