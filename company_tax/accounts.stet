@@ -42,7 +42,7 @@ pub fn summarize(accounts: [Account], rules: RuleTable<AccountRule>, year: Year)
   AccountSummary {
     profit: money.total(entries, entry => entry.profit()),
     turnover: money.total(entries, entry => entry.turnover()),
-    adjustments: entries.filter_map(entry => entry.adjustment()),
+    adjustments: entries.flat_map(entry => entry.adjustments()),
   }
 }
 
@@ -56,8 +56,8 @@ fn Entry.turnover(self) -> Rupiah {
 
 // Reversing the balance adds an expense back and takes income out. It's also right for an account
 // that ends the year on its unusual side, such as a provision that was released.
-fn Entry.adjustment(self) -> Adjustment? {
-  kind = try @rule.treatment.adjustment
+fn Entry.adjustments(self) -> List<Adjustment> {
+  kind = @rule.treatment.adjustment else return []
   amount = money.percent_of(@account.debit - @account.credit, @rule.percent else 100)
-  Adjustment { kind, subject: @account.name, basis: @rule.basis, amount }
+  adjustment.unless_zero(kind, amount, @account.name, @rule.basis)
 }

@@ -22,3 +22,13 @@ pub data Adjustment {
 }
 
 pub Adjustment is Json
+
+// Returns a list of that one line, or an empty list if it would change nothing.
+pub fn unless_zero(
+  kind: AdjustmentKind,
+  amount: Rupiah,
+  subject: Str = "",
+  basis: Str = "",
+) -> List<Adjustment> {
+  if amount == 0 { [] } else { [Adjustment { kind, subject, basis, amount }] }
+}

@@ -144,15 +144,8 @@ fn for_months(base: Amount, yearly_percent: Percent, months: Int) -> Amount {
 }
 
 pub fn AssetYear.adjustments(self) -> List<Adjustment> {
-  [
-    Adjustment {
-      kind: :tax_depreciation,
-      subject: @asset.id,
-      basis: @basis,
-      amount: -@depreciation,
-    },
-    Adjustment { kind: :tax_disposal, subject: @asset.id, basis: @basis, amount: @taxed_gain },
-  ].filter(line => line.amount != 0)
+  adjustment.unless_zero(:tax_depreciation, -@depreciation, @asset.id, @basis)
+    + adjustment.unless_zero(:tax_disposal, @taxed_gain, @asset.id, @basis)
 }
 
 // Returns the asset as next year begins, or none if it was disposed of.

@@ -6,8 +6,10 @@ import ./adjustment { Adjustment }
 import ./money { Amount, Rupiah }
 import ./rule_table { RuleTable }
 
+pub const usual_kind = "standard"
+
 // The unused part of one year's loss. Its kind names a row of the losses table.
-pub data Loss { year: Year, kind: Text, amount: Amount }
+pub data Loss { year: Year, kind: Text = usual_kind, amount: Amount }
 pub Loss is Json
 
 pub type CarryYears = Int where 0 <= it <= 9999
@@ -146,9 +148,8 @@ fn use_in_order(entries: [LossYear], year: Year, profit: Amount) -> List<LossYea
   settled
 }
 
-pub fn LossYear.adjustment(self) -> Adjustment? {
-  if @used == 0 { return none }
-  Adjustment { kind: :loss_used, subject: "{@loss.year}", basis: @basis, amount: -@used }
+pub fn LossYear.adjustments(self) -> List<Adjustment> {
+  adjustment.unless_zero(:loss_used, -@used, "{@loss.year}", @basis)
 }
 
 pub fn LossYear.carried_forward(self) -> Loss? {

@@ -1,0 +1,106 @@
+import ./samples { expense, income, sample_rules }
+
+fn books_of(year: Year, take lines: List<Account>) -> Books {
+  Books { year, regime: "resident", accounts: lines }
+}
+
+fn assess(books: Books) -> Assessment { books.assess(sample_rules()) }
+
+fn truck(year: Year, month: Month) -> Asset {
+  Asset {
+    id: "truck",
+    class: "group_2",
+    method: :straight_line,
+    in_service: YearMonth { year, month },
+    cost: 960_000_000,
+    depreciated: 0,
+  }
+}
+
+test "a year goes from the accounts to the tax due" {
+  books = Books {
+    ..books_of(2024, [
+      income("revenue", 12_000_000_000),
+      expense("deductible_expense", 10_000_000_000),
+      expense("donations", 30_000_750.50),
+      expense("book_depreciation", 96_000_000),
+      income("book_disposal_result", 0),
+    ]),
+    assets: [truck(2024, 1)],
+    losses: [Loss { year: 2022, amount: 380_000_000 }],
+    prepayments: [Prepayment { kind: "pph_25", amount: 200_000_000 }],
+  }
+
+  result = assess(books)
+  expect result.accounting_profit == 1_873_999_249.50
+  expect result.adjustments.map(line => (line.kind, line.amount)) == [
+    (:disallowed_expense, 30_000_750.50),
+    (:book_asset_entry, 96_000_000),
+    (:tax_depreciation, -120_000_000),
+    (:loss_used, -380_000_000),
+  ]
+
+  // Two fifths of the income is taxed at 11%, and the rest at 22%.
+  expect result.fiscal_profit == 1_880_000_000 and result.taxable_income == 1_500_000_000
+  expect result.charge.tax == 264_000_000 and result.settlement.due == 64_000_000
+  expect result.next_year == Books {
+    ..books_of(2025, []),
+    assets: [Asset { ..truck(2024, 1), depreciated: 120_000_000 }],
+  }
+}
+
+test "a new loss and the rounding are listed, so that the reconciliation is exact" {
+  lost = assess(books_of(2024, [expense("deductible_expense", 5_000.25)]))
+  expect lost.adjustments.map(line => (line.kind, line.amount)) == [(:new_loss, 5_000.25)]
+  expect lost.taxable_income == 0
+    and lost.next_year.losses == [Loss { year: 2024, amount: 5_000.25 }]
+
+  earned = assess(books_of(2024, [income("revenue", 5_999.99)]))
+  expect earned.adjustments.map(line => (line.kind, line.amount)) == [(:rounding, -999.99)]
+  expect earned.taxable_income == 5_000
+}
+
+test "losses follow the example in the law's elucidation of Article 6(2)" {
+  profits: List<Rupiah> = [-1_200, 200, -300, 0, 100, 800, 500]
+  var books = books_of(2009, []), carried = List<List<Rupiah>>(), taxed = List<Rupiah>()
+  for millions in profits {
+    profit = millions * 1_000_000
+    books.accounts = [
+      income("revenue", max(profit, 0)),
+      expense("deductible_expense", max(-profit, 0)),
+    ]
+    result = assess(books)
+    carried.push(result.next_year.losses.map(loss => loss.amount.div(1_000_000, :down)))
+    taxed.push(result.taxable_income.div(1_000_000, :down))
+    books = result.next_year
+  }
+
+  // The last 100 million of 2009's loss expires with 2014, and 2011's is used in 2015.
+  expect carried == [[1_200], [1_000], [1_000, 300], [1_000, 300], [900, 300], [300], []]
+  expect taxed == [0, 0, 0, 0, 0, 0, 200]
+}
+
+fn truck_depreciation(first_month: Month) -> Rupiah {
+  books = Books { ..books_of(2024, []), first_month, assets: [truck(2024, 7)] }
+  assess(books).assets[0].depreciation
+}
+
+test "tax year 2024 is July 2024 to June 2025, but August 2023 to July 2024" {
+  expect truck_depreciation(7) == 120_000_000
+  expect truck_depreciation(8) == 10_000_000
+}
+
+test "a year without a rate, or a total that doesn't fit, is refused" {
+  expect assess(books_of(2008, [])) fails NoRule { title: "rates", .. }
+  expect assess(books_of(each(0, 9999), [])) fails YearOutOfRange {}
+
+  largest = Rupiah.units(Int.max_value())
+  expect assess(books_of(2024, [income("revenue", largest)])).charge.tax > 0
+  expect assess(books_of(2024, [
+    income("revenue", largest),
+    income("revenue", 0.01),
+  ])) fails TooLarge {}
+
+  costs = [expense("deductible_expense", largest), expense("deductible_expense", 0.01)]
+  expect assess(books_of(2024, costs)) fails TooLarge {}
+}
