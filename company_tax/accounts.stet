@@ -38,6 +38,13 @@ data Entry { account: Account, rule: AccountRule }
 
 // Lists an adjustment for each account that needs one, in the accounts' order.
 pub fn summarize(accounts: [Account], rules: RuleTable<AccountRule>, year: Year) -> AccountSummary {
+  claim if succeeds {
+    result.adjustments.all(
+      line => line.kind is :disallowed_expense | :separately_taxed_income | :exempt_income
+        | :book_asset_entry
+    )
+  }
+
   entries = accounts.map(account => Entry { account, rule: rules.in_force(account.category, year) })
   AccountSummary {
     profit: money.total(entries, entry => entry.profit()),

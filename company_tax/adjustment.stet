@@ -2,16 +2,16 @@
 import json { Json }
 import ./money { Rupiah }
 
-pub table AdjustmentKind  | title: Str {
-  disallowed_expense      | "Disallowed expense"
-  separately_taxed_income | "Separately taxed income"
-  exempt_income           | "Exempt income"
-  book_asset_entry        | "Book figure replaced"
-  tax_depreciation        | "Tax depreciation"
-  tax_disposal            | "Tax gain or loss on disposal"
-  loss_used               | "Earlier loss used"
-  new_loss                | "Loss of this year"
-  rounding                | "Rounding down"
+pub table AdjustmentKind  | title: Str                     | is_after_fiscal_profit: Bool {
+  disallowed_expense      | "Disallowed expense"           | false
+  separately_taxed_income | "Separately taxed income"      | false
+  exempt_income           | "Exempt income"                | false
+  book_asset_entry        | "Book figure replaced"         | false
+  tax_depreciation        | "Tax depreciation"             | false
+  tax_disposal            | "Tax gain or loss on disposal" | false
+  loss_used               | "Earlier loss used"            | true
+  new_loss                | "Loss of this year"            | true
+  rounding                | "Rounding down"                | true
 }
 
 pub data Adjustment {
@@ -31,4 +31,12 @@ pub fn unless_zero(
   basis: Str = "",
 ) -> List<Adjustment> {
   if amount == 0 { [] } else { [Adjustment { kind, subject, basis, amount }] }
+}
+
+pub spec fn total_of(lines: [Adjustment], kind: AdjustmentKind) -> Rupiah {
+  lines.sum(line => if line.kind == kind { line.amount } else { 0 })
+}
+
+pub spec fn total_to_fiscal_profit(lines: [Adjustment]) -> Rupiah {
+  lines.sum(line => if line.kind.is_after_fiscal_profit { 0 } else { line.amount })
 }

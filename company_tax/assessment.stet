@@ -50,6 +50,23 @@ pub Assessment is Json
 
 pub fn Books.assess(self, rules: Rules) -> Assessment
     fails NoRule | BadAsset | BadLoss | TooLarge | YearOutOfRange {
+  claim if succeeds {
+    result.accounting_profit + result.adjustments.sum(line => line.amount) == result.taxable_income
+  }
+
+  claim if succeeds { lists_each_loss(result, self, rules) }
+  claim if succeeds {
+    losses.is_lawful_relief(result.losses, @year, max(result.fiscal_profit, 0))
+  }
+
+  claim if succeeds { lists_each_asset(result, self) }
+  claim if succeeds { deducts_what_the_schedules_show(result) }
+  claim if succeeds { carries_what_is_left(result) }
+  claim if succeeds { result.charge.tax <= result.taxable_income }
+  claim if succeeds {
+    prepayments.is_fair_settlement(result.settlement, result.charge.tax, @prepayments)
+  }
+
   year = @year
   if not (1 <= year <= 9998) { fail YearOutOfRange {} }
   losses.check_brought_forward(@losses, year)
@@ -57,9 +74,11 @@ pub fn Books.assess(self, rules: Rules) -> Assessment
 
   summary = accounts.summarize(@accounts, rules.accounts, year)
   asset_years = assets.depreciate_all(@assets, rules.assets, book_year_start(year, @first_month))
-  corrections = summary.adjustments + asset_years.flat_map(entry => entry.adjustments())
-  fiscal_profit =
-    money.total([summary.profit] + corrections.map(line => line.amount), amount => amount)
+  asset_lines = assets.adjustments(asset_years)
+  fiscal_profit = money.total(
+    [summary.profit, net_amount(summary.adjustments), net_amount(asset_lines)],
+    amount => amount,
+  )
 
   profit = max(fiscal_profit, 0)
   new_loss = profit.checked_sub(fiscal_profit) else fail TooLarge {}
@@ -68,10 +87,13 @@ pub fn Books.assess(self, rules: Rules) -> Assessment
   rounded_off = rate.rounded_off(income)
   taxable_income = income - rounded_off
 
-  adjustments = corrections
-    + loss_years.flat_map(entry => entry.adjustments())
-    + adjustment.unless_zero(:new_loss, new_loss)
-    + adjustment.unless_zero(:rounding, -rounded_off)
+  loss_lines = losses.adjustments(loss_years)
+  closing_lines =
+    adjustment.unless_zero(:new_loss, new_loss) + adjustment.unless_zero(:rounding, -rounded_off)
+  proof totals_come_from_their_own_parts(
+    summary.adjustments, asset_lines, loss_lines, closing_lines,
+  )
+  adjustments = summary.adjustments + asset_lines + loss_lines + closing_lines
 
   charge = rate.charge(taxable_income, summary.turnover)
   Assessment {
@@ -96,6 +118,37 @@ pub fn Books.assess(self, rules: Rules) -> Assessment
   }
 }
 
+// The losses are those that were brought forward and the year's own, each with its rule's period.
+spec fn lists_each_loss(result: Assessment, books: Books, rules: Rules) -> Bool {
+  own = Loss { year: books.year, kind: books.new_loss_kind, amount: max(-result.fiscal_profit, 0) }
+  expected = books.losses + if own.amount > 0 { [own] } else { [] }
+  is_permutation(result.losses.map(entry => entry.loss), expected)
+    and result.losses.all(entry => losses.expires_by_its_rule(entry, rules.losses))
+}
+
+spec fn lists_each_asset(result: Assessment, books: Books) -> Bool {
+  result.assets.map(entry => entry.asset) == books.assets
+    and result.assets.all(entry => assets.stays_within_cost(entry))
+}
+
+// The reconciliation agrees with the lists of losses and assets, which the other claims are about.
+spec fn deducts_what_the_schedules_show(result: Assessment) -> Bool {
+  lines = result.adjustments
+  adjustment.total_of(lines, :loss_used) == -result.losses.sum(entry => entry.used)
+    and adjustment.total_of(lines, :tax_depreciation)
+      == -result.assets.sum(entry => entry.depreciation)
+    and adjustment.total_of(lines, :tax_disposal) == result.assets.sum(entry => entry.taxed_gain)
+    and result.fiscal_profit == result.accounting_profit + adjustment.total_to_fiscal_profit(lines)
+}
+
+spec fn carries_what_is_left(result: Assessment) -> Bool {
+  result.next_year.year == result.year + 1
+    and result.next_year.assets == result.assets.filter_map(entry => entry.carried_forward())
+    and result.next_year.losses == result.losses.filter_map(entry => entry.carried_forward())
+}
+
+fn net_amount(lines: [Adjustment]) -> Rupiah { money.total(lines, line => line.amount) }
+
 // A book year is named for the calendar year that holds its first six months or its greater part.
 fn book_year_start(year: Year, first_month: Month) -> YearMonth {
   require year >= 1
@@ -106,4 +159,27 @@ fn book_year_start(year: Year, first_month: Month) -> YearMonth {
 fn Books.losses_with(self, new_loss: Amount) -> List<Loss> {
   if new_loss == 0 { return @losses }
   @losses + [Loss { year: @year, kind: @new_loss_kind, amount: new_loss }]
+}
+
+proof fn totals_come_from_their_own_parts(
+  account_lines: [Adjustment],
+  asset_lines: [Adjustment],
+  loss_lines: [Adjustment],
+  closing_lines: [Adjustment],
+) {
+  require account_lines.all(
+    line => line.kind is :disallowed_expense | :separately_taxed_income | :exempt_income
+      | :book_asset_entry
+  )
+  require asset_lines.all(line => line.kind is :tax_depreciation | :tax_disposal)
+  require loss_lines.all(line => line.kind is :loss_used)
+  require closing_lines.all(line => line.kind is :new_loss | :rounding)
+
+  spec lines = account_lines + asset_lines + loss_lines + closing_lines
+  claim adjustment.total_of(lines, :loss_used) == loss_lines.sum(line => line.amount)
+  claim adjustment.total_of(lines, :tax_depreciation)
+    == adjustment.total_of(asset_lines, :tax_depreciation)
+  claim adjustment.total_of(lines, :tax_disposal) == adjustment.total_of(asset_lines, :tax_disposal)
+  claim adjustment.total_to_fiscal_profit(lines)
+    == (account_lines + asset_lines).sum(line => line.amount)
 }

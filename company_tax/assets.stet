@@ -143,13 +143,34 @@ fn for_months(base: Amount, yearly_percent: Percent, months: Int) -> Amount {
   base.mul_div(yearly_percent.units * months, Percent(100).units * 12, :half_up) else never
 }
 
-pub fn AssetYear.adjustments(self) -> List<Adjustment> {
-  adjustment.unless_zero(:tax_depreciation, -@depreciation, @asset.id, @basis)
-    + adjustment.unless_zero(:tax_disposal, @taxed_gain, @asset.id, @basis)
+pub fn adjustments(years: [AssetYear]) -> List<Adjustment> {
+  claim result.all(line => line.kind is :tax_depreciation | :tax_disposal)
+  claim adjustment.total_of(result, :tax_depreciation) == -years.sum(year => year.depreciation)
+  claim adjustment.total_of(result, :tax_disposal) == years.sum(year => year.taxed_gain)
+
+  var lines = List<Adjustment>()
+  for year in years {
+    lines += adjustment.unless_zero(
+      :tax_depreciation,
+      -year.depreciation,
+      year.asset.id,
+      year.basis,
+    )
+    lines += adjustment.unless_zero(:tax_disposal, year.taxed_gain, year.asset.id, year.basis)
+  }
+
+  lines
 }
 
 // Returns the asset as next year begins, or none if it was disposed of.
 pub fn AssetYear.carried_forward(self) -> Asset? {
+  claim (result is none) == (@asset.disposal is not none)
+  claim if result is some(next) {
+    next.id == @asset.id
+      and next.cost == @asset.cost
+      and next.depreciated == @asset.depreciated + @depreciation
+  }
+
   if @asset.disposal is not none { return none }
   Asset { ..@asset, depreciated: @asset.depreciated + @depreciation }
 }

@@ -59,7 +59,7 @@ test "a disposal ends depreciation, and the value that's left is set against the
   used = Asset { ..machine(4_800, month(2020, 1)), depreciated: 1_200 }
   sold = Asset { ..used, disposal: Disposal { month: month(2021, 4), proceeds: 3_000 } }
   year = one_year(sold, month(2021, 1))
-  expect year.adjustments().map(line => (line.kind, line.amount))
+  expect adjustments([year]).map(line => (line.kind, line.amount))
     == [(:tax_depreciation, -300), (:tax_disposal, -300)]
   expect year.carried_forward() is none
 

@@ -148,11 +148,24 @@ fn use_in_order(entries: [LossYear], year: Year, profit: Amount) -> List<LossYea
   settled
 }
 
-pub fn LossYear.adjustments(self) -> List<Adjustment> {
-  adjustment.unless_zero(:loss_used, -@used, "{@loss.year}", @basis)
+pub fn adjustments(entries: [LossYear]) -> List<Adjustment> {
+  claim result.all(line => line.kind is :loss_used)
+  claim result.sum(line => line.amount) == -entries.sum(entry => entry.used)
+
+  var lines = List<Adjustment>()
+  for entry in entries {
+    lines += adjustment.unless_zero(:loss_used, -entry.used, "{entry.loss.year}", entry.basis)
+  }
+
+  lines
 }
 
 pub fn LossYear.carried_forward(self) -> Loss? {
+  claim (result is none) == (@carried == 0)
+  claim if result is some(next) {
+    next.year == @loss.year and next.kind == @loss.kind and next.amount == @carried
+  }
+
   if @carried == 0 { return none }
   Loss { ..@loss, amount: @carried }
 }
