@@ -43,7 +43,7 @@ pub data AssetYear {
   value_left: Amount,  // Its tax value when the year ended, or when it was disposed of.
   taxed_gain: Rupiah,  // On its disposal. A loss is negative.
   basis: Text,
-}
+} where depreciation <= asset.cost - asset.depreciated
 
 pub AssetYear is Json
 
