@@ -4,17 +4,18 @@ import company_tax { Assessment, Books, Rules }
 import io
 import json
 import system
+import ./report
 
 // Works out a company's income tax for one year.
 data Options {
-  rules: cli.File,         // the folder that has the five tables
-  books: cli.FileOrDash,   // the year's books, in JSON
-  output: Output = :json,  // what to print
+  rules: cli.File,           // the folder that has the five tables
+  books: cli.FileOrDash,     // the year's books, in JSON
+  output: Output = :report,  // what to print
 }
 
 Options is cli.Cli { rules as "RULES", books as "BOOKS", output as "--print" }
 
-type Output = json | next_year
+type Output = report | json | next_year
 
 fn assess_files(options: Options) -> Assessment {
   folder = options.rules.path()
@@ -27,6 +28,7 @@ fn assess_files(options: Options) -> Assessment {
 
 fn render(assessment: Assessment, output: Output) -> Text {
   match output {
+    :report => report.render(assessment)
     :json => json.pretty(json.encode(assessment)) + "\n"
     :next_year => json.pretty(json.encode(assessment.next_year)) + "\n"
   }

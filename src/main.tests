@@ -2,6 +2,7 @@
 import server/scenarios { CommandResult, run_command, start_command, write_file }
 
 const example: [u8] = embed "../example/books-2024.json"
+const example_report: [u8] = embed "../example/report-2024.txt"
 
 fn with_tool(scene: fn()) {
   scenarios.run(main, autostart: false, files: [("rules/README", "")], () => {
@@ -17,6 +18,36 @@ fn refused(message: Str) -> CommandResult {
 
 fn run_with(fields: Str) -> CommandResult {
   run_command("rules -", input: `{"year":2024,"regime":"resident",` + fields + "}")
+}
+
+test "the example's report" with scenarios {
+  with_tool(() => {
+    expect run_command("rules books.json") == CommandResult { stdout: example_report.utf8_lossy() }
+  })
+}
+
+test "a report of a loss and an overpayment" with scenarios {
+  with_tool(() => {
+    accounts = `"accounts":[{"name":"Wages","category":"deductible_expense","debit":500}]`
+    expect run_with(accounts + `,"prepayments":[{"kind":"pph_25","amount":30}]`).stdout == """
+      Tax year 2024, in rupiah
+
+      Accounting profit    -500.00
+      Fiscal profit        -500.00
+        Loss of this year   500.00
+      Taxable income          0.00
+
+      Tax at 22%              0.00  Art. 17(1)b and 31E
+      Tax for the year        0.00
+        Prepaid: pph_25     -30.00  Art. 25
+      Tax due                 0.00
+      Overpaid               30.00
+
+      Loss                       Amount  Used  Expired  Carried
+      2024, usable through 2029  500.00  0.00     0.00   500.00
+
+      """
+  })
 }
 
 test "the example's assessment is printed as JSON" with scenarios {

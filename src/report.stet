@@ -1,0 +1,104 @@
+// Lays an assessment out for a person to read.
+import company_tax { Adjustment, Assessment, Rupiah }
+import unicode
+
+pub fn render(assessment: Assessment) -> Text {
+  sections = [
+    "Tax year {assessment.year}, in rupiah\n",
+    unicode.format_table(reconciliation(assessment) + payment(assessment), [:left, :right]),
+    asset_schedule(assessment),
+    loss_schedule(assessment),
+  ]
+
+  sections.filter(section => not section.is_empty()).join("\n")
+}
+
+fn figure(amount: Rupiah) -> Text { amount.text().with_commas() }
+
+fn total_row(label: Str, amount: Rupiah) -> List<Text> { [label, figure(amount)] }
+
+fn detail_row(label: Str, amount: Rupiah, basis: Str = "") -> List<Text> {
+  if basis.is_empty() {
+    total_row("  {label}", amount)
+  } else {
+    ["  {label}", figure(amount), basis]
+  }
+}
+
+fn adjustment_row(line: Adjustment) -> List<Text> {
+  subject = if line.subject.is_empty() { "" } else { ": {line.subject}" }
+  detail_row("{line.kind.title}{subject}", line.amount, line.basis)
+}
+
+fn reconciliation(assessment: Assessment) -> List<List<Text>> {
+  var rows: List<List<Text>> = [total_row("Accounting profit", assessment.accounting_profit)]
+  for line in assessment.adjustments {
+    if not line.kind.is_after_fiscal_profit { rows.push(adjustment_row(line)) }
+  }
+
+  rows.push(total_row("Fiscal profit", assessment.fiscal_profit))
+  for line in assessment.adjustments {
+    if line.kind.is_after_fiscal_profit { rows.push(adjustment_row(line)) }
+  }
+
+  rows.push(total_row("Taxable income", assessment.taxable_income))
+  rows
+}
+
+fn payment(assessment: Assessment) -> List<List<Text>> {
+  charge = assessment.charge
+  percent = charge.percent.text().without_trailing_zeros()
+  var rows: List<List<Text>> = [
+    [],
+    ["Tax at {percent}%", figure(charge.at_full_rate), charge.basis],
+  ]
+  if charge.relief > 0 {
+    rows.push(detail_row("Relief on turnover of {figure(assessment.turnover)}", -charge.relief))
+  }
+
+  rounding = charge.tax - (charge.at_full_rate - charge.relief)
+  if rounding != 0 { rows.push(detail_row("Rounding down", rounding)) }
+  rows.push(total_row("Tax for the year", charge.tax))
+
+  settlement = assessment.settlement
+  for line in settlement.credits {
+    unused = line.prepayment.amount - line.credited
+    remark = if unused == 0 { "" } else { " ({figure(unused)} not credited)" }
+    rows.push(detail_row("Prepaid: {line.prepayment.kind}{remark}", -line.credited, line.basis))
+  }
+
+  rows.push(total_row("Tax due", settlement.due))
+  if settlement.overpaid > 0 { rows.push(total_row("Overpaid", settlement.overpaid)) }
+  rows
+}
+
+fn asset_schedule(assessment: Assessment) -> Text {
+  rows = assessment.assets.map(entry => {
+    amounts = [entry.asset.cost, entry.asset.depreciated, entry.depreciation, entry.value_left]
+    remark = if entry.asset.disposal is none { "" } else { " (disposed of)" }
+    schedule_row("{entry.asset.id}{remark}", amounts)
+  })
+
+  schedule(["Asset", "Cost", "Earlier years", "This year", "Tax value left"], rows)
+}
+
+fn loss_schedule(assessment: Assessment) -> Text {
+  rows = assessment.losses.map(entry => {
+    amounts = [entry.loss.amount, entry.used, entry.expired, entry.carried]
+    schedule_row("{entry.loss.year}, usable through {entry.last_year}", amounts)
+  })
+
+  schedule(["Loss", "Amount", "Used", "Expired", "Carried"], rows)
+}
+
+fn schedule_row(label: Str, amounts: [company_tax.Amount]) -> List<Text> {
+  var row: List<Text> = [label]
+  for amount in amounts { row.push(figure(amount)) }
+  row
+}
+
+// Returns nothing if there are no rows.
+fn schedule(headings: List<Text>, rows: List<List<Text>>) -> Text {
+  if rows.is_empty() { return "" }
+  unicode.format_table([headings] + rows, [:left, :right, :right, :right, :right])
+}
