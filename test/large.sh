@@ -1,0 +1,32 @@
+#!/bin/sh
+# Runs the books of a very large company through each kind of output. Pass a count to try more.
+set -eu
+
+count=${1:-200000}
+rules=$(dirname "$0")/../company_tax/sample_rules
+
+# Each pair of accounts leaves 1,000,000 of fiscal profit, and each asset deducts 250,000.
+awk -v count="$count" 'BEGIN {
+  printf "{\"year\":2024,\"regime\":\"listed\",\"accounts\":["
+  for (i = 0; i < count; i++) {
+    printf "%s{\"name\":\"Sales %d\",\"category\":\"revenue\",\"credit\":1000000},", i ? "," : "", i
+    printf "{\"name\":\"Gifts %d\",\"category\":\"donations\",\"debit\":12345.67}\n", i
+  }
+  printf "],\"assets\":["
+  for (i = 0; i < count; i++) {
+    printf "%s{\"id\":\"A%d\",\"class\":\"group_1\",\"method\":\"straight_line\",", i ? "," : "", i
+    printf "\"in_service\":\"2023-01\",\"cost\":1000000,\"depreciated\":250000}\n"
+  }
+  printf "]}"
+}' > books.json
+
+due=$((count * 750000 * 19 / 100))
+
+"$PROGRAM" "$rules" books.json --print json > out
+grep -qF "\"due\": $due.00" out
+
+"$PROGRAM" "$rules" books.json > out
+[ "$(grep '^Tax due' out | tr -cd '0-9.')" = "$due.00" ]
+
+"$PROGRAM" "$rules" books.json --print next-year > out
+[ "$(grep -cF '"depreciated": 500000.00' out)" = "$count" ]
