@@ -61,7 +61,7 @@ pub fn Books.assess(self, rules: Rules) -> Assessment
 
   claim if succeeds { lists_each_asset(result, self) }
   claim if succeeds { deducts_what_the_schedules_show(result) }
-  claim if succeeds { carries_what_is_left(result) }
+  claim if succeeds { result.year == @year and carries_what_is_left(result) }
   claim if succeeds { result.charge.tax <= result.taxable_income }
   claim if succeeds {
     prepayments.is_fair_settlement(result.settlement, result.charge.tax, @prepayments)
