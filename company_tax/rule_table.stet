@@ -1,6 +1,5 @@
 // A table of named rules that change over the years.
 import csv
-import format
 import time { Year }
 
 // Each row holds from its year until a later row with the same name replaces it.
@@ -10,14 +9,24 @@ type Version<Rule: Owned> { from_year: Year, rule: Rule }
 
 type Name = Text where not it.is_empty(), "can't be blank"
 
-data Row<Rule: Owned> { name: Name, from_year: Year, rule: format.Flat<Rule> }
-Row<Rule: Owned + csv.Csv> is csv.Csv
+// The columns that every table has. The rule is decoded apart from these, because with a generic
+// `format.Flat` field here, a project that adds this package is told that it isn't fully proved.
+data RowKey { name: Name, from_year: Year }
+RowKey is csv.Csv
+
+data Row<Rule: Owned> { key: RowKey, rule: Rule, line: Int }
 
 // A table can't be read, or contradicts itself.
 pub data BadTable { title: Text, reason: Text }
 
 BadTable is Shown {
   fn text(self) -> Text { "the {@title} table: {@reason}" }
+}
+
+data MissingColumn { column: Text }
+
+MissingColumn is Shown {
+  fn text(self) -> Text { "there's no column \"{@column}\"" }
 }
 
 // An entry names a rule that isn't in force in that year.
@@ -30,6 +39,25 @@ NoRule is Shown {
 // Reads CSV with the columns `name`, `from_year` and one for each field of Rule. The rows may come
 // in any order, and other columns are ignored.
 pub fn RuleTable.read<Rule: Owned + Copy + csv.Csv>(title: Str, text: Str) -> RuleTable<Rule> {
+  rows = read_rows<Rule>(text) catch e { fail BadTable { title, reason: "{e}" } }
+  var versions = Map<Text, List<Version<Rule>>>()
+  for row in rows {
+    RowKey { name, from_year } = row.key
+    edit history = versions.get_or_insert(name, [])
+    if history.any(version => version.from_year == from_year) {
+      fail BadTable {
+        title,
+        reason: "\"{name}\" has a second row from {from_year}, on line {row.line}",
+      }
+    }
+
+    history.push(Version { from_year, rule: row.rule })
+  }
+
+  RuleTable { title, versions }
+}
+
+fn read_rows<Rule: Owned + csv.Csv>(text: Str) -> List<Row<Rule>> {
   // A spreadsheet with Indonesian settings saves semicolons and decimal commas.
   separator = csv.guess_separator(text)
   options = csv.RecordOptions {
@@ -37,21 +65,19 @@ pub fn RuleTable.read<Rule: Owned + Copy + csv.Csv>(title: Str, text: Str) -> Ru
     decimal_mark: if separator == ';' { :comma } else { :point },
   }
 
-  rows = csv.decode<Row<Rule>>(text, separator, options) catch e {
-    fail BadTable { title, reason: "{e}" }
+  var reader = csv.named_reader(text, separator), rows = List<Row<Rule>>()
+  reader.rename_columns(name => name.trim())
+  for column in csv.column_names<RowKey>() + csv.column_names<Rule>() {
+    if not reader.names.has(column) { fail MissingColumn { column } }
   }
 
-  var versions = Map<Text, List<Version<Rule>>>()
-  for row in rows {
-    edit history = versions.get_or_insert(row.name, [])
-    if history.any(version => version.from_year == row.from_year) {
-      fail BadTable { title, reason: "\"{row.name}\" has two rows from {row.from_year}" }
-    }
-
-    history.push(Version { from_year: row.from_year, rule: row.rule.value })
+  while reader.next() {
+    if reader.row.all(cell => cell.is_blank()) { continue }
+    key = reader.decode<RowKey>(options)
+    rows.push(Row { key, rule: reader.decode<Rule>(options), line: reader.line })
   }
 
-  RuleTable { title, versions }
+  rows
 }
 
 // Returns the latest rule of this name that starts in the year or before it.

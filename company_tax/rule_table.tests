@@ -31,12 +31,14 @@ test "a spreadsheet's semicolons, decimal commas, blank rows and notes are read"
 
 test "a mistake in a table is refused, and the message says where it is" {
   expect refusal("name,from_year,percent\nbase,2020,22\nbase,2020,25\n")
-    == `the levies table: "base" has two rows from 2020`
+    == `the levies table: "base" has a second row from 2020, on line 3`
   expect refusal("name,from_year,percent\nbase,2020,101\n")
     == "the levies table: percent: must be 0 to 100, on line 2"
   expect refusal("name,from_year,percent\n,2020,10\n")
     == "the levies table: name: can't be blank, on line 2"
-  expect refusal("name,from_year,precent\nbase,2020,22\n").contains("percent: there's no column")
+  expect refusal("name,from_year,precent\nbase,2020,22\n")
+    == `the levies table: there's no column "percent"`
+  expect refusal("") == `the levies table: there's no column "name"`
   expect refusal("name;from_year;percent\nbase;2020;1.000\n")
     .contains("should be a comma, on line 2")
 }
