@@ -18,3 +18,21 @@ SPEC.md is a short brief, so these were decided without the owner. A tax special
 4. An asset's tax depreciation, over all its years, never exceeds its cost.
 5. My tax is never negative or more than my taxable income, and no prepayment is credited twice.
 6. Nothing is guessed: if the tables have no rule for an entry, I get a refusal and not a figure.
+
+## Other rules
+
+- Percentages, depreciation and each step of the relief are rounded to the nearest sen, with a half going away from zero. The tax is then rounded down to whole rupiah.
+- An account's adjustment reverses its balance, whichever side it's on, so releasing a disallowed provision isn't taxed. Adjustments of zero aren't listed.
+- Lines of the trial balance may repeat a name, and just add up. It needn't balance.
+- Names in the books must match the tables exactly, including case. An unknown field in the books is refused.
+- A book year that starts from January to July is named for the year it starts in, and any other for the year it ends in. Every year has twelve months.
+- Depreciation counts the month an asset goes into service, and not the month of its disposal.
+- Under either method, whatever value is left is written off in the year that the useful life ends, even if earlier years claimed too little. An asset that still has value after that year is refused.
+- On a disposal, the proceeds less the tax value are taxed or deducted. If the class's disposals are taxed separately, neither happens.
+- Land, and assets that earn only separately taxed income, are left out of the register. Their book entries are still reversed.
+- These are refused: a repeated asset id, an asset that goes into service after the year, a new asset with earlier depreciation, and a disposal outside the year or before the asset's first month.
+- So are a loss from this year or later, and two losses of one year and kind. A loss that has already expired is accepted, and shown as expired.
+- What's unused of a loss at the end of its last year is shown as expired in that year, and isn't carried.
+- Non-refundable credits are set against the tax before refundable ones, in the order listed. What's over is lost.
+- Turnover of zero or less gets the whole relief.
+- Tax years run from 1 to 9998, and a total can be up to about 92 quadrillion rupiah.
