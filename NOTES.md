@@ -32,6 +32,7 @@ SPEC.md is a short brief, so these were decided without the owner. A tax special
 - Land, and assets that earn only separately taxed income, are left out of the register. Their book entries are still reversed.
 - These are refused: a repeated asset id, an asset that goes into service after the year, a new asset with earlier depreciation, and a disposal outside the year or before the asset's first month.
 - So are a loss from this year or later, and two losses of one year and kind. A loss that has already expired is accepted, and shown as expired.
+- `new_loss_kind` needs a row in force even in a year with a profit. So if the losses table has no `standard` row, the books have to name a kind.
 - What's unused of a loss at the end of its last year is shown as expired in that year, and isn't carried.
 - Non-refundable credits are set against the tax before refundable ones, in the order listed. What's over is lost.
 - Turnover of zero or less gets the whole relief.

@@ -72,6 +72,9 @@ pub fn Books.assess(self, rules: Rules) -> Assessment
   losses.check_brought_forward(@losses, year)
   rate = rules.rates.in_force(@regime, year)
 
+  // This is checked even in a year with a profit, since it's carried into next year's books.
+  _ = rules.losses.in_force(@new_loss_kind, year)
+
   summary = accounts.summarize(@accounts, rules.accounts, year)
   asset_years = assets.depreciate_all(@assets, rules.assets, book_year_start(year, @first_month))
   asset_lines = assets.adjustments(asset_years)

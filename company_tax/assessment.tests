@@ -104,3 +104,9 @@ test "a year without a rate, or a total that doesn't fit, is refused" {
   costs = [expense("deductible_expense", largest), expense("deductible_expense", 0.01)]
   expect assess(books_of(2024, costs)) fails TooLarge {}
 }
+
+test "an unknown kind for this year's loss is refused, whether or not there's a loss" {
+  lines = [income("revenue", each(0, 5_000, 9_000)), expense("deductible_expense", 5_000)]
+  books = Books { ..books_of(2024, lines), new_loss_kind: "endless" }
+  expect assess(books) fails NoRule { title: "losses", name: "endless", year: 2024 }
+}
