@@ -40,6 +40,21 @@ NoRule is Shown {
 // in any order, and other columns are ignored.
 pub fn RuleTable.read<Rule: Owned + Copy + csv.Csv>(title: Str, text: Str) -> RuleTable<Rule> {
   rows = read_rows<Rule>(text) catch e { fail BadTable { title, reason: "{e}" } }
+  RuleTable<Rule>.of_rows(title, rows)
+}
+
+fn RuleTable.of_rows<Rule: Owned + Copy>(title: Str, rows: [Row<Rule>]) -> RuleTable<Rule> {
+  // Rows are refused only if two of them contradict each other.
+  claim fails == any i in 0..rows.size {
+    any j in 0..i { rows[i].key == rows[j].key }
+  }
+
+  // Each name has just the rows that were given for it.
+  claim if succeeds {
+    result.title == title
+      and every name: Text { identical(result.history(name), history_in(rows, name)) }
+  }
+
   var versions = Map<Text, List<Version<Rule>>>()
   for row in rows {
     RowKey { name, from_year } = row.key
@@ -55,6 +70,16 @@ pub fn RuleTable.read<Rule: Owned + Copy + csv.Csv>(title: Str, text: Str) -> Ru
   }
 
   RuleTable { title, versions }
+}
+
+spec fn history_in<Rule: Owned + Copy>(rows: [Row<Rule>], name: Str) -> [Version<Rule>] {
+  rows
+    .filter(row => row.key.name == name)
+    .map(row => Version { from_year: row.key.from_year, rule: row.rule })
+}
+
+spec fn RuleTable.history(self, name: Str) -> [Version<Rule>] {
+  if @versions.get(name) is some(history) { history } else { [] }
 }
 
 fn read_rows<Rule: Owned + csv.Csv>(text: Str) -> List<Row<Rule>> {
@@ -82,11 +107,23 @@ fn read_rows<Rule: Owned + csv.Csv>(text: Str) -> List<Row<Rule>> {
 
 // Returns the latest rule of this name that starts in the year or before it.
 pub fn RuleTable.find<Rule: Owned + Copy>(self, name: Str, year: Year) -> Rule? {
+  claim (result is none) == @history(name).all(version => version.from_year > year)
+  claim if result is some(rule) {
+    any version in @history(name) {
+      identical(version.rule, rule)
+        and version.from_year <= year
+        and @history(name).all(other => not (version.from_year < other.from_year <= year))
+    }
+  }
+
   started = (try @versions.get(name)).filter(version => version.from_year <= year)
   started.max_by(version => version.from_year)?.rule
 }
 
 // Like `find`, for an entry that can't be assessed without its rule.
 pub fn RuleTable.in_force<Rule: Owned + Copy>(self, name: Str, year: Year) -> Rule fails NoRule {
+  claim fails == (@find(name, year) is none)
+  claim if succeeds { @find(name, year) is some(rule) and identical(result, rule) }
+
   @find(name, year) else fail NoRule { title: @title, name, year }
 }

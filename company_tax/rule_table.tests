@@ -24,6 +24,34 @@ test "there's no rule before the first row, or for another name" {
   expect rules.in_force("Base", 2020) fails NoRule { name: "Base", .. }
 }
 
+// With so few names and years, rows often share one.
+type Word = base | low
+type NearYear = Int where 2019 <= it <= 2024
+data Line { name: Word, from_year: NearYear, percent: Percent }
+
+test "any rows that are written as CSV give each year the latest rule so far" (lines: List<Line>) {
+  var text = "percent,name,from_year\n", written = Map<(Word, Int), Percent>()
+  for line in lines {
+    row = "{line.percent},{line.name},{line.from_year}\n"
+    if written.has((line.name, line.from_year)) {
+      expect refusal(text + row).contains("has a second row")
+      continue
+    }
+
+    text.add(row)
+    written[(line.name, line.from_year)] = line.percent
+  }
+
+  rules = levies(text)
+  for name in Word.all {
+    var latest: Percent? = none
+    for year in 2018..=2025 {
+      if written.get((name, year)) is some(percent) { latest = percent }
+      expect rules.find(name.name, year)?.percent == latest
+    }
+  }
+}
+
 test "a spreadsheet's semicolons, decimal commas, blank rows and notes are read" {
   rules = levies("name;from_year;percent;note\r\n;;;\r\n base ;2020;12,5;see Art. 17, 31E\r\n")
   expect rules.in_force("base", 2020).percent == 12.5
