@@ -34,6 +34,7 @@ SPEC.md is a short brief, so these were decided without the owner. A tax special
 - So are a loss from this year or later, and two losses of one year and kind. A loss that has already expired is accepted, and shown as expired.
 - `new_loss_kind` needs a row in force even in a year with a profit. So if the losses table has no `standard` row, the books have to name a kind.
 - What's unused of a loss at the end of its last year is shown as expired in that year, and isn't carried.
+- Next year's books keep this year's `first_month`, `regime` and `new_loss_kind`.
 - Non-refundable credits are set against the tax before refundable ones, in the order listed. What's over is lost.
 - Turnover of zero or less gets the whole relief.
 - Tax years run from 1 to 9998, and a total can be up to about 92 quadrillion rupiah.

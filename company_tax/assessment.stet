@@ -61,7 +61,7 @@ pub fn Books.assess(self, rules: Rules) -> Assessment
 
   claim if succeeds { lists_each_asset(result, self) }
   claim if succeeds { deducts_what_the_schedules_show(result) }
-  claim if succeeds { result.year == @year and carries_what_is_left(result) }
+  claim if succeeds { result.year == @year and carries_what_is_left(result, self) }
   claim if succeeds { result.charge.tax <= result.taxable_income }
   claim if succeeds {
     prepayments.is_fair_settlement(result.settlement, result.charge.tax, @prepayments)
@@ -144,10 +144,17 @@ spec fn deducts_what_the_schedules_show(result: Assessment) -> Bool {
     and result.fiscal_profit == result.accounting_profit + adjustment.total_to_fiscal_profit(lines)
 }
 
-spec fn carries_what_is_left(result: Assessment) -> Bool {
-  result.next_year.year == result.year + 1
-    and result.next_year.assets == result.assets.filter_map(entry => entry.carried_forward())
-    and result.next_year.losses == result.losses.filter_map(entry => entry.carried_forward())
+// Next year's books are the same company's. Nothing that belongs to this year is counted again.
+spec fn carries_what_is_left(result: Assessment, books: Books) -> Bool {
+  next = result.next_year
+  next.year == books.year + 1
+    and next.first_month == books.first_month
+    and next.regime == books.regime
+    and next.new_loss_kind == books.new_loss_kind
+    and next.assets == result.assets.filter_map(entry => entry.carried_forward())
+    and next.losses == result.losses.filter_map(entry => entry.carried_forward())
+    and next.accounts.is_empty()
+    and next.prepayments.is_empty()
 }
 
 fn net_amount(lines: [Adjustment]) -> Rupiah { money.total(lines, line => line.amount) }

@@ -80,6 +80,30 @@ test "losses follow the example in the law's elucidation of Article 6(2)" {
   expect taxed == [0, 0, 0, 0, 0, 0, 200]
 }
 
+test "next year's books keep the company's settings, and all that describes an asset" {
+  crane = Asset { ..truck(2024, 10), class: "group_3", method: :declining_balance }
+  books = Books {
+    year: 2024,
+    first_month: 4,
+    regime: "listed",
+    new_loss_kind: "extended",
+    accounts: [income("revenue", 10_000_000)],
+    assets: [crane],
+    prepayments: [Prepayment { kind: "pph_25", amount: 1_000 }],
+  }
+
+  // October to March is half a year, at 12.5%.
+  expect assess(books).next_year == Books {
+    year: 2025,
+    first_month: 4,
+    regime: "listed",
+    new_loss_kind: "extended",
+    accounts: [],
+    assets: [Asset { ..crane, depreciated: 60_000_000 }],
+    losses: [Loss { year: 2024, kind: "extended", amount: 50_000_000 }],
+  }
+}
+
 fn truck_depreciation(first_month: Month) -> Rupiah {
   books = Books { ..books_of(2024, []), first_month, assets: [truck(2024, 7)] }
   assess(books).assets[0].depreciation

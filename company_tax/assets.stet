@@ -166,9 +166,8 @@ pub fn adjustments(years: [AssetYear]) -> List<Adjustment> {
 pub fn AssetYear.carried_forward(self) -> Asset? {
   claim (result is none) == (@asset.disposal is not none)
   claim if result is some(next) {
-    next.id == @asset.id
-      and next.cost == @asset.cost
-      and next.depreciated == @asset.depreciated + @depreciation
+    next.depreciated == @asset.depreciated + @depreciation
+      and Asset { ..next, depreciated: @asset.depreciated } == @asset
   }
 
   if @asset.disposal is not none { return none }
