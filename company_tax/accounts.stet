@@ -4,7 +4,7 @@ import json { Json }
 import time { Year }
 import ./adjustment { Adjustment, AdjustmentKind }
 import ./money { Amount, Percent, Rupiah }
-import ./rule_table { RuleTable }
+import ./rule_table { NoRule, RuleTable }
 
 // One line of the trial balance. Its category names a row of the accounts table.
 pub data Account { name: Text, category: Text, debit: Amount = 0, credit: Amount = 0 }
@@ -38,19 +38,67 @@ data Entry { account: Account, rule: AccountRule }
 
 // Lists an adjustment for each account that needs one, in the accounts' order.
 pub fn summarize(accounts: [Account], rules: RuleTable<AccountRule>, year: Year) -> AccountSummary {
-  claim if succeeds {
-    result.adjustments.all(
-      line => line.kind is :disallowed_expense | :separately_taxed_income | :exempt_income
-        | :book_asset_entry
-    )
-  }
+  claim (fails NoRule) == not have_rules(accounts, rules, year)
+  claim if succeeds { result.profit == profit_of(accounts, rules, year) }
+  claim if succeeds { result.turnover == turnover_of(accounts, rules, year) }
+  claim if succeeds { result.adjustments == adjustments_of(accounts, rules, year) }
+  claim if succeeds { result.adjustments.all(line => line.is_for_an_account()) }
 
   entries = accounts.map(account => Entry { account, rule: rules.in_force(account.category, year) })
+  proof flat_map_same(
+    entries,
+    entry => reversal_of(entry.account, entry.rule),
+    accounts,
+    account => reversal_of(account, rules.find(account.category, year)),
+  )
   AccountSummary {
     profit: money.total(entries, entry => entry.profit()),
     turnover: money.total(entries, entry => entry.turnover()),
     adjustments: entries.flat_map(entry => entry.adjustments()),
   }
+}
+
+pub spec fn have_rules(accounts: [Account], rules: RuleTable<AccountRule>, year: Year) -> Bool {
+  accounts.all(account => rules.find(account.category, year) is not none)
+}
+
+// The credits less the debits of every account that isn't on the balance sheet.
+pub spec fn profit_of(accounts: [Account], rules: RuleTable<AccountRule>, year: Year) -> Rupiah {
+  accounts.sum(account => {
+    counts = rules.find(account.category, year) is some(rule) and rule.treatment != :balance_sheet
+    if counts { account.credit - account.debit } else { 0 }
+  })
+}
+
+pub spec fn turnover_of(accounts: [Account], rules: RuleTable<AccountRule>, year: Year) -> Rupiah {
+  accounts.sum(account => {
+    counts = rules.find(account.category, year) is some(rule) and rule.is_turnover
+    if counts { account.credit - account.debit } else { 0 }
+  })
+}
+
+pub spec fn adjustments_of(
+  accounts: [Account],
+  rules: RuleTable<AccountRule>,
+  year: Year,
+) -> [Adjustment] {
+  accounts.flat_map(account => reversal_of(account, rules.find(account.category, year)))
+}
+
+// One line that takes the rule's share of the account out of the profit, unless there's no share.
+spec fn reversal_of(account: Account, found: AccountRule?) -> [Adjustment] {
+  rule = found else return []
+  kind: AdjustmentKind = match rule.treatment {
+    :balance_sheet | :ordinary => return []
+    :disallowed => :disallowed_expense
+    :separately_taxed => :separately_taxed_income
+    :exempt => :exempt_income
+    :replaced => :book_asset_entry
+  }
+
+  amount = money.exact_percent(account.debit - account.credit, rule.percent else 100)
+  if amount == 0 { return [] }
+  [Adjustment { kind, subject: account.name, basis: rule.basis, amount }]
 }
 
 fn Entry.profit(self) -> Rupiah {
@@ -64,6 +112,8 @@ fn Entry.turnover(self) -> Rupiah {
 // Reversing the balance adds an expense back and takes income out. It's also right for an account
 // that ends the year on its unusual side, such as a provision that was released.
 fn Entry.adjustments(self) -> List<Adjustment> {
+  claim result == reversal_of(@account, @rule)
+
   kind = @rule.treatment.adjustment else return []
   amount = money.percent_of(@account.debit - @account.credit, @rule.percent else 100)
   adjustment.unless_zero(kind, amount, @account.name, @rule.basis)

@@ -44,6 +44,11 @@ test "expenses are added back, and separately taxed and exempt income is taken o
     ]
 }
 
+test "lines that repeat a name add up" {
+  summary = summary_of([account("provisions", debit: 40), account("provisions", debit: 40)])
+  expect summary.profit == -80 and summary.adjustments.map(line => line.amount) == [40, 40]
+}
+
 test "releasing a provision that was disallowed isn't taxed" {
   summary = summary_of([account("provisions", credit: 40)])
   expect summary.profit == 40 and summary.adjustments.map(line => line.amount) == [-40]

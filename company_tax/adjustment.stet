@@ -33,6 +33,10 @@ pub fn unless_zero(
   if amount == 0 { [] } else { [Adjustment { kind, subject, basis, amount }] }
 }
 
+pub spec fn Adjustment.is_for_an_account(self) -> Bool {
+  @kind is :disallowed_expense | :separately_taxed_income | :exempt_income | :book_asset_entry
+}
+
 pub spec fn total_of(lines: [Adjustment], kind: AdjustmentKind) -> Rupiah {
   lines.sum(line => if line.kind == kind { line.amount } else { 0 })
 }

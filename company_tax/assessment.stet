@@ -54,6 +54,7 @@ pub fn Books.assess(self, rules: Rules) -> Assessment
     result.accounting_profit + result.adjustments.sum(line => line.amount) == result.taxable_income
   }
 
+  claim if succeeds { follows_the_accounts(result, self, rules) }
   claim if succeeds { lists_each_loss(result, self, rules) }
   claim if succeeds {
     losses.is_lawful_relief(result.losses, @year, max(result.fiscal_profit, 0))
@@ -121,6 +122,14 @@ pub fn Books.assess(self, rules: Rules) -> Assessment
   }
 }
 
+// No account is dropped or counted twice, and each is adjusted as the tax year's rule says.
+spec fn follows_the_accounts(result: Assessment, books: Books, rules: Rules) -> Bool {
+  result.accounting_profit == accounts.profit_of(books.accounts, rules.accounts, books.year)
+    and result.turnover == accounts.turnover_of(books.accounts, rules.accounts, books.year)
+    and result.adjustments.filter(line => line.is_for_an_account())
+      == accounts.adjustments_of(books.accounts, rules.accounts, books.year)
+}
+
 // The losses are those that were brought forward and the year's own, each with its rule's period.
 spec fn lists_each_loss(result: Assessment, books: Books, rules: Rules) -> Bool {
   own = Loss { year: books.year, kind: books.new_loss_kind, amount: max(-result.fiscal_profit, 0) }
@@ -177,15 +186,13 @@ proof fn totals_come_from_their_own_parts(
   loss_lines: [Adjustment],
   closing_lines: [Adjustment],
 ) {
-  require account_lines.all(
-    line => line.kind is :disallowed_expense | :separately_taxed_income | :exempt_income
-      | :book_asset_entry
-  )
+  require account_lines.all(line => line.is_for_an_account())
   require asset_lines.all(line => line.kind is :tax_depreciation | :tax_disposal)
   require loss_lines.all(line => line.kind is :loss_used)
   require closing_lines.all(line => line.kind is :new_loss | :rounding)
 
   spec lines = account_lines + asset_lines + loss_lines + closing_lines
+  claim lines.filter(line => line.is_for_an_account()) == account_lines
   claim adjustment.total_of(lines, :loss_used) == loss_lines.sum(line => line.amount)
   claim adjustment.total_of(lines, :tax_depreciation)
     == adjustment.total_of(asset_lines, :tax_depreciation)

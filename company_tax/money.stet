@@ -35,6 +35,19 @@ pub fn total<T>(items: [T], amount_of: pure fn(T) -> Rupiah) -> Rupiah fails Too
 pub fn percent_of(amount: Rupiah, percent: Percent) -> Rupiah {
   claim min(amount, 0) <= result <= max(amount, 0)
   claim if percent == 100 { result == amount }
+  claim result == exact_percent(amount, percent)
 
   amount.mul_div_decimal(percent, Percentage(100), :half_up) else never
+}
+
+// What the claims mean by a percentage. A Percentage's units are millionths of the whole.
+pub spec fn exact_percent(amount: Rupiah, percent: Percentage) -> Rupiah {
+  nearest_sen(amount.units * percent.units, 1_000_000)
+}
+
+// Rounds a fraction of sen to the nearest whole one, and a half away from zero.
+pub spec fn nearest_sen(numerator: Int, denominator: Int) -> Rupiah {
+  if denominator <= 0 { return 0 }
+  half = if numerator < 0 { -denominator } else { denominator }
+  Rupiah.units((2 * numerator + half) / (2 * denominator))
 }
