@@ -65,6 +65,12 @@ pub fn Books.assess(self, rules: Rules) -> Assessment
   claim if succeeds { result.year == @year and carries_what_is_left(result, self) }
   claim if succeeds { result.charge.tax <= result.taxable_income }
   claim if succeeds {
+    rules.rates.find(@regime, @year) is some(rule)
+      and closes_with_the_new_loss_and_rounding(result, rule.round_down_to)
+      and rates.is_charged_by_the_rule(result.charge, rule, result.taxable_income, result.turnover)
+  }
+
+  claim if succeeds {
     prepayments.is_fair_settlement(result.settlement, result.charge.tax, @prepayments)
   }
 
@@ -153,6 +159,13 @@ spec fn deducts_what_the_schedules_show(result: Assessment) -> Bool {
     and result.fiscal_profit == result.accounting_profit + adjustment.total_to_fiscal_profit(lines)
 }
 
+// Neither of these lines can hide an amount, since each has only one possible value.
+spec fn closes_with_the_new_loss_and_rounding(result: Assessment, step: rates.Step) -> Bool {
+  adjustment.total_of(result.adjustments, :new_loss) == max(-result.fiscal_profit, 0)
+    and -step < adjustment.total_of(result.adjustments, :rounding) <= 0
+    and result.taxable_income.units % step.units == 0
+}
+
 // Next year's books are the same company's. Nothing that belongs to this year is counted again.
 spec fn carries_what_is_left(result: Assessment, books: Books) -> Bool {
   next = result.next_year
@@ -197,6 +210,8 @@ proof fn totals_come_from_their_own_parts(
   claim adjustment.total_of(lines, :tax_depreciation)
     == adjustment.total_of(asset_lines, :tax_depreciation)
   claim adjustment.total_of(lines, :tax_disposal) == adjustment.total_of(asset_lines, :tax_disposal)
+  claim adjustment.total_of(lines, :new_loss) == adjustment.total_of(closing_lines, :new_loss)
+  claim adjustment.total_of(lines, :rounding) == adjustment.total_of(closing_lines, :rounding)
   claim adjustment.total_to_fiscal_profit(lines)
     == (account_lines + asset_lines).sum(line => line.amount)
 }

@@ -32,6 +32,7 @@ pub Charge is Json
 // Returns the part of the income that's dropped before the rate is applied.
 pub fn RateRule.rounded_off(self, income: Amount) -> Amount {
   claim result <= income and result < @round_down_to
+  claim (income - result).units % @round_down_to.units == 0
 
   income % @round_down_to
 }
@@ -39,6 +40,7 @@ pub fn RateRule.rounded_off(self, income: Amount) -> Amount {
 pub fn RateRule.charge(self, income: Amount, turnover: Rupiah) -> Charge {
   claim result.tax <= income
   claim if turnover > @relief_ceiling { result.relief == 0 }
+  claim is_charged_by_the_rule(result, self, income, turnover)
 
   at_full_rate = money.percent_of(income, @percent)
   relievable_tax = money.percent_of(@relieved_income(income, turnover), @percent)
@@ -47,8 +49,30 @@ pub fn RateRule.charge(self, income: Amount, turnover: Rupiah) -> Charge {
   Charge { percent: @percent, at_full_rate, relief, tax, basis: @basis }
 }
 
+pub spec fn is_charged_by_the_rule(
+  charge: Charge,
+  rule: RateRule,
+  income: Rupiah,
+  turnover: Rupiah,
+) -> Bool {
+  relievable_tax = money.exact_percent(share_with_relief(rule, income, turnover), rule.percent)
+  charge.percent == rule.percent
+    and charge.basis == rule.basis
+    and charge.at_full_rate == money.exact_percent(income, rule.percent)
+    and charge.relief == money.exact_percent(relievable_tax, rule.relief_percent)
+    and charge.tax.units % 100 == 0
+    and 0 <= charge.at_full_rate - charge.relief - charge.tax < 1
+}
+
+spec fn share_with_relief(rule: RateRule, income: Rupiah, turnover: Rupiah) -> Rupiah {
+  if turnover > rule.relief_ceiling { return 0 }
+  if turnover <= 0 { return income }
+  money.nearest_sen(income.units * min(turnover, rule.relief_turnover).units, turnover.units)
+}
+
 fn RateRule.relieved_income(self, income: Amount, turnover: Rupiah) -> Amount {
   claim result <= income
+  claim result == share_with_relief(self, income, turnover)
 
   if turnover > @relief_ceiling { return 0 }
   if turnover <= @relief_turnover { return income }

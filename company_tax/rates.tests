@@ -30,3 +30,12 @@ test "income is rounded down to thousands, and tax to whole rupiah" {
   charge = rule(22).charge(1_000, 7_000_000_000)
   expect charge.at_full_rate == 220 and charge.relief == 75.43 and charge.tax == 144
 }
+
+test "the step and the relief are those of the rule" {
+  other = RateRule { ..rule(20), round_down_to: 500, relief_percent: 25, relief_turnover: 1_000 }
+  expect other.rounded_off(1_999.99) == 499.99
+
+  // A quarter of the income gets a quarter off its tax.
+  charge = other.charge(8_000, 4_000)
+  expect charge.at_full_rate == 1_600 and charge.relief == 100 and charge.tax == 1_500
+}
