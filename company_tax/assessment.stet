@@ -61,6 +61,11 @@ pub fn Books.assess(self, rules: Rules) -> Assessment
   }
 
   claim if succeeds { lists_each_asset(result, self) }
+  claim if succeeds {
+    start = book_year_start(@year, @first_month)
+    result.assets.all(entry => assets.follows_its_own_rule(entry, rules.assets, start))
+  }
+
   claim if succeeds { deducts_what_the_schedules_show(result) }
   claim if succeeds { result.year == @year and carries_what_is_left(result, self) }
   claim if succeeds { result.charge.tax <= result.taxable_income }
@@ -184,6 +189,10 @@ fn net_amount(lines: [Adjustment]) -> Rupiah { money.total(lines, line => line.a
 // A book year is named for the calendar year that holds its first six months or its greater part.
 fn book_year_start(year: Year, first_month: Month) -> YearMonth {
   require year >= 1
+  claim result.month == first_month
+
+  // It holds the July of the year that it's named for.
+  claim 0 <= result.months_until(YearMonth { year, month: 7 }) < 12
 
   YearMonth { year: if first_month <= 7 { year } else { year - 1 }, month: first_month }
 }

@@ -75,6 +75,8 @@ pub fn depreciate_all(
     }
   }
 
+  claim if succeeds { result.all(year => follows_its_own_rule(year, rules, start)) }
+
   var ids = Set<Str>(), years = List<AssetYear>()
   for asset in assets {
     if ids.has(asset.id) { fail BadAsset { id: asset.id, fault: :listed_twice } }
@@ -96,8 +98,50 @@ pub spec fn stays_within_cost(year: AssetYear) -> Bool {
     and -year.taxed_gain <= (if year.asset.disposal is none { 0 } else { year.value_left })
 }
 
+// An asset keeps the rule of the calendar year in which it went into service.
+pub spec fn follows_its_own_rule(
+  year: AssetYear,
+  rules: RuleTable<AssetRule>,
+  start: YearMonth,
+) -> Bool {
+  rules.find(year.asset.class, year.asset.in_service.year) is some(rule)
+    and follows_rule(year, rule, start)
+}
+
+spec fn follows_rule(year: AssetYear, rule: AssetRule, start: YearMonth) -> Bool {
+  gain = if year.asset.disposal is some(sale) { sale.proceeds - year.value_left } else { 0 }
+  year.depreciation == depreciation_of(year.asset, rule, start)
+    and year.taxed_gain == (if rule.is_disposal_taxed_separately { 0 } else { gain })
+    and year.basis == rule.basis
+}
+
+spec fn depreciation_of(asset: Asset, rule: AssetRule, start: YearMonth) -> Rupiah {
+  // Months are numbered from 0, which is the tax year's first. It's held from `first` until `end`.
+  first = start.months_until(asset.in_service)
+  end = if asset.disposal is some(sale) { start.months_until(sale.month) } else { 12 }
+  value = asset.cost - asset.depreciated
+  if first + rule.life_years * 12 <= end { return value }
+
+  base = if asset.method is :straight_line { asset.cost } else { value }
+  percent = percent_for(asset.method, rule) else return 0
+  min(value, yearly_share(base, percent, end - max(first, 0)))
+}
+
+spec fn yearly_share(base: Rupiah, percent: Percent, months: Int) -> Rupiah {
+  opaque
+  money.nearest_sen(base.units * percent.units * months, 12 * 1_000_000)
+}
+
+spec fn percent_for(method: Method, rule: AssetRule) -> Percent? {
+  match method {
+    :straight_line => rule.straight_line_percent
+    :declining_balance => rule.declining_balance_percent
+  }
+}
+
 fn depreciate(asset: Asset, rule: AssetRule, start: YearMonth) -> AssetYear fails AssetFault {
   claim if succeeds { result.asset == asset and stays_within_cost(result) }
+  claim if succeeds { follows_rule(result, rule, start) }
 
   // Ages are in months. An asset that goes into service during the year starts at a negative age.
   life = rule.life_years * 12
@@ -139,6 +183,7 @@ fn Asset.closing_age(self, start: YearMonth) -> Int fails AssetFault {
 // Applies a yearly rate for part of a year, and rounds once, to the nearest sen.
 fn for_months(base: Amount, yearly_percent: Percent, months: Int) -> Amount {
   require 0 <= months <= 12
+  claim result == yearly_share(base, yearly_percent, months)
 
   base.mul_div(yearly_percent.units * months, Percent(100).units * 12, :half_up) else never
 }

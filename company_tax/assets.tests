@@ -5,6 +5,8 @@ const rules_text = """
   group_1,1995,4,25,50,no,Art. 11
   building,1995,20,5,,yes,Art. 11
   too_fast,1995,4,60,100,no,
+  revised,1995,4,25,,no,
+  revised,2021,10,10,,no,
   """
 
 fn month(year: time.Year, number: time.Month) -> YearMonth { YearMonth { year, month: number } }
@@ -45,6 +47,15 @@ test "straight line counts months, in a calendar year or any other" {
 test "a rate that's too high for the life stops at the cost" {
   asset = Asset { ..machine(100, month(2020, 1)), class: "too_fast" }
   expect schedule(asset, month(2020, 1), 4) == [60, 40, 0, 0]
+}
+
+test "an asset keeps the rule of the calendar year in which it went into service" {
+  older = Asset { ..machine(1_200, month(2020, 12)), class: "revised" }
+  expect schedule(older, month(2020, 4), 6) == [100, 300, 300, 300, 200, 0]
+
+  // This is in the same book year, which began under the old rule.
+  newer = Asset { ..older, in_service: month(2021, 1) }
+  expect schedule(newer, month(2020, 4), 3) == [30, 120, 120]
 }
 
 test "over its life, an asset is depreciated by exactly its cost" (
