@@ -76,9 +76,16 @@ pub fn depreciate_all(
   }
 
   claim if succeeds { result.all(year => follows_its_own_rule(year, rules, start)) }
+  claim succeeds == is_valid_register(assets, rules, start)
 
   var ids = Set<Str>(), years = List<AssetYear>()
-  for asset in assets {
+  for at, asset in assets {
+    invariant every id in ids {
+      any i in 0..at { assets[i].id == id }
+    }
+
+    invariant every i in 0..at { ids.has(assets[i].id) }
+
     if ids.has(asset.id) { fail BadAsset { id: asset.id, fault: :listed_twice } }
     ids.add(asset.id)
 
@@ -87,6 +94,30 @@ pub fn depreciate_all(
   }
 
   years
+}
+
+pub spec fn is_valid_register(
+  assets: [Asset],
+  rules: RuleTable<AssetRule>,
+  start: YearMonth,
+) -> Bool {
+  assets.all(
+    asset => rules.find(asset.class, asset.in_service.year) is some(rule)
+      and is_valid(asset, rule, start)
+  )
+    and every i in 0..assets.size {
+      every j in 0..i { assets[i].id != assets[j].id }
+    }
+}
+
+spec fn is_valid(asset: Asset, rule: AssetRule, start: YearMonth) -> Bool {
+  // Months are numbered from 0, which is the tax year's first.
+  first = start.months_until(asset.in_service)
+  first < 12
+    and percent_for(asset.method, rule) is not none
+    and (if first >= 0 { asset.depreciated == 0 })
+    and (if first + rule.life_years * 12 <= 0 { asset.depreciated == asset.cost })
+    and (if asset.disposal is some(sale) { max(first, 0) <= start.months_until(sale.month) < 12 })
 }
 
 // The cost is split between earlier depreciation, this year's and the value that's left, none of
@@ -142,6 +173,7 @@ spec fn percent_for(method: Method, rule: AssetRule) -> Percent? {
 fn depreciate(asset: Asset, rule: AssetRule, start: YearMonth) -> AssetYear fails AssetFault {
   claim if succeeds { result.asset == asset and stays_within_cost(result) }
   claim if succeeds { follows_rule(result, rule, start) }
+  claim succeeds == is_valid(asset, rule, start)
 
   // Ages are in months. An asset that goes into service during the year starts at a negative age.
   life = rule.life_years * 12

@@ -104,6 +104,19 @@ test "an asset that can't be right is refused" {
   ) fails BadAsset { fault: :listed_twice, .. }
 }
 
+test "only an asset from before the year's first month can have earlier depreciation" {
+  start = month(2021, 4)
+  used = Asset { ..machine(4_800, start), depreciated: 100 }
+  expect one_year(used, start) fails BadAsset { fault: :depreciated_too_early, .. }
+  expect one_year(Asset { ..used, in_service: month(2021, 3) }, start).value_left == 3_500
+}
+
+test "an asset is accepted in the last month of the year, and in the last month of its life" {
+  start = month(2021, 4)
+  expect one_year(machine(4_800, month(2022, 3)), start).depreciation == 100
+  expect one_year(machine(4_800, month(2017, 5)), start).depreciation == 4_800
+}
+
 fn sold_in(sale: YearMonth) -> AssetYear {
   asset = Asset { ..machine(100, month(2021, 6)), disposal: Disposal { month: sale, proceeds: 0 } }
   one_year(asset, month(2021, 1))
