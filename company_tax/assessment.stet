@@ -79,6 +79,12 @@ pub fn Books.assess(self, rules: Rules) -> Assessment
     prepayments.is_fair_settlement(result.settlement, result.charge.tax, @prepayments)
   }
 
+  claim if succeeds {
+    credits = result.settlement.credits
+    credits.all(line => prepayments.follows_its_rule(line, rules.prepayments, @year))
+      and prepayments.wastes_no_credit(credits, result.charge.tax)
+  }
+
   year = @year
   if not (1 <= year <= 9998) { fail YearOutOfRange {} }
   losses.check_brought_forward(@losses, year)

@@ -134,3 +134,23 @@ test "an unknown kind for this year's loss is refused, whether or not there's a 
   books = Books { ..books_of(2024, lines), new_loss_kind: "endless" }
   expect assess(books) fails NoRule { title: "losses", name: "endless", year: 2024 }
 }
+
+test "a prepayment takes the rule of the tax year" {
+  rules = samples.sample_rules_with(
+    "prepayments",
+    "pph_23,2024,non_refundable,\npph_23,2025,not_creditable,",
+  )
+  (year, kind, credited) = each(
+    (2023, prepayments.Creditability.refundable, 500),
+    (2024, :non_refundable, 110),
+    (2025, :not_creditable, 0),
+  )
+  books = Books {
+    ..books_of(year, [income("revenue", 1_000)]),
+    first_month: each(1, 10),
+    prepayments: [Prepayment { kind: "pph_23", amount: 500 }],
+  }
+
+  line = books.assess(rules).settlement.credits[0]
+  expect line.credit == kind and line.credited == Rupiah(credited)
+}

@@ -3,7 +3,7 @@ import csv
 import json { Json }
 import time { Year }
 import ./money { Amount, Rupiah }
-import ./rule_table { RuleTable }
+import ./rule_table { NoRule, RuleTable }
 
 // Its kind names a row of the prepayments table.
 pub data Prepayment { kind: Text, amount: Amount }
@@ -28,6 +28,12 @@ pub fn settle(
   year: Year,
 ) -> Settlement {
   claim if succeeds { is_fair_settlement(result, tax, prepayments) }
+  claim if succeeds {
+    result.credits.all(line => follows_its_rule(line, rules, year))
+  }
+
+  claim if succeeds { wastes_no_credit(result.credits, tax) }
+  claim (fails NoRule) == not have_rules(prepayments, rules, year)
 
   var uncovered = tax, credits = List<Credit>()
   for at, prepayment in prepayments {
@@ -36,6 +42,9 @@ pub fn settle(
     }
 
     invariant credits.sum(line => line.credited) - refundable_total(credits) + uncovered == tax
+    invariant credits.all(line => follows_its_rule(line, rules, year))
+    invariant uncovered == max(tax - non_refundable_total(credits), 0)
+    invariant wastes_no_credit(credits, tax)
 
     rule = rules.in_force(prepayment.kind, year)
     credited: Amount = match rule.credit {
@@ -53,6 +62,7 @@ pub fn settle(
 }
 
 // Each prepayment is credited once, and only a refundable one can come back as an overpayment.
+// Nobody is asked for tax that their creditable prepayments cover.
 pub spec fn is_fair_settlement(
   settlement: Settlement,
   tax: Rupiah,
@@ -64,6 +74,7 @@ pub spec fn is_fair_settlement(
     and settlement.due - settlement.overpaid == tax - credits.sum(line => line.credited)
     and (settlement.due == 0 or settlement.overpaid == 0)
     and settlement.overpaid <= refundable_total(credits)
+    and settlement.due == max(tax - refundable_total(credits) - non_refundable_total(credits), 0)
 }
 
 pub spec fn is_fair_credit(line: Credit) -> Bool {
@@ -72,6 +83,34 @@ pub spec fn is_fair_credit(line: Credit) -> Bool {
     :non_refundable => line.credited <= line.prepayment.amount
     :not_creditable => line.credited == 0
   }
+}
+
+pub spec fn have_rules(
+  prepayments: [Prepayment],
+  rules: RuleTable<PrepaymentRule>,
+  year: Year,
+) -> Bool {
+  prepayments.all(prepayment => rules.find(prepayment.kind, year) is not none)
+}
+
+pub spec fn follows_its_rule(line: Credit, rules: RuleTable<PrepaymentRule>, year: Year) -> Bool {
+  rules.find(line.prepayment.kind, year) is some(rule)
+    and line.credit == rule.credit
+    and line.basis == rule.basis
+}
+
+// A non-refundable prepayment loses only what's over the tax that those listed before it leave.
+pub spec fn wastes_no_credit(credits: [Credit], tax: Rupiah) -> Bool {
+  every at, line in credits {
+    if line.credit is :non_refundable {
+      line.credited
+        == min(line.prepayment.amount, max(tax - non_refundable_total(credits[..at]), 0))
+    }
+  }
+}
+
+spec fn non_refundable_total(credits: [Credit]) -> Rupiah {
+  credits.sum(line => if line.credit is :non_refundable { line.prepayment.amount } else { 0 })
 }
 
 pub spec fn refundable_total(credits: [Credit]) -> Rupiah {

@@ -5,12 +5,17 @@ import ./rules { Rules }
 
 const sample_files = embed "sample_rules/"
 
-pub fn sample_rules() -> Rules {
-  Rules.read(title => {
-    (_, bytes) =
-      sample_files.first_where(((name, _)) => name == "{title}.csv") else panic("it's there")
-    bytes.utf8_lossy()
-  })
+pub fn sample_rules() -> Rules { Rules.read(title => sample_table(title)) }
+
+// The sample rules, with more rows at the end of one table.
+pub fn sample_rules_with(changed: Str, rows: Str) -> Rules {
+  Rules.read(title => sample_table(title) + if title == changed { rows } else { "" })
+}
+
+fn sample_table(title: Str) -> Text {
+  (_, bytes) =
+    sample_files.first_where(((name, _)) => name == "{title}.csv") else panic("it's there")
+  bytes.utf8_lossy()
 }
 
 pub fn income(category: Str, credit: Amount) -> Account {
