@@ -99,9 +99,14 @@ pub spec fn is_accounted_for(entry: LossYear, year: Int) -> Bool {
 pub spec fn is_oldest_first(entries: [LossYear], year: Int) -> Bool {
   every younger in entries {
     every older in entries {
-      if younger.used > 0 and older.loss.year < younger.loss.year { is_spent(older, year) }
+      if younger.used > 0 and goes_before(older, younger) { is_spent(older, year) }
     }
   }
+}
+
+// Among the losses of one year, the one that expires first counts as the older.
+spec fn goes_before(a: LossYear, b: LossYear) -> Bool {
+  a.loss.year < b.loss.year or (a.loss.year == b.loss.year and a.last_year < b.last_year)
 }
 
 // No more of this loss could have been used this year.
@@ -116,7 +121,7 @@ fn with_expiry(loss: Loss, rules: RuleTable<LossRule>) -> LossYear {
 
 fn use_in_order(entries: [LossYear], year: Year, profit: Amount) -> List<LossYear> {
   proved require every i in 0..entries.size {
-    every j in 0..i { entries[j].loss.year <= entries[i].loss.year }
+    every j in 0..i { not goes_before(entries[i], entries[j]) }
   }
 
   claim result.size == entries.size and every at in 0..entries.size {
