@@ -50,6 +50,10 @@ pub Assessment is Json
 
 pub fn Books.assess(self, rules: Rules) -> Assessment
     fails NoRule | BadAsset | BadLoss | TooLarge | YearOutOfRange {
+  // Nothing is guessed, and books that make sense are only refused for their size.
+  claim if succeeds { can_be_assessed(self, rules) }
+  claim if can_be_assessed(self, rules) { succeeds or fails TooLarge }
+
   claim if succeeds {
     result.accounting_profit + result.adjustments.sum(line => line.amount) == result.taxable_income
   }
@@ -137,6 +141,23 @@ pub fn Books.assess(self, rules: Rules) -> Assessment
       prepayments: [],
     },
   }
+}
+
+// Every entry has a rule in force, and every asset and loss fits the year.
+spec fn can_be_assessed(books: Books, rules: Rules) -> Bool {
+  year = books.year
+  1 <= year <= 9998
+    and rules.rates.find(books.regime, year) is not none
+    and rules.losses.find(books.new_loss_kind, year) is not none
+    and accounts.have_rules(books.accounts, rules.accounts, year)
+    and assets.is_valid_register(
+      books.assets,
+      rules.assets,
+      book_year_start(year, books.first_month),
+    )
+    and losses.can_be_brought_forward(books.losses, year)
+    and losses.have_rules(books.losses, rules.losses)
+    and prepayments.have_rules(books.prepayments, rules.prepayments, year)
 }
 
 // No account is dropped or counted twice, and each is adjusted as the tax year's rule says.

@@ -154,3 +154,17 @@ test "a prepayment takes the rule of the tax year" {
   line = books.assess(rules).settlement.credits[0]
   expect line.credit == kind and line.credited == Rupiah(credited)
 }
+
+test "an entry with no rule is refused, even if it couldn't change the tax" {
+  empty = books_of(2024, [])
+  ship = Asset { ..truck(2024, 1), class: "unknown", cost: 0 }
+  (title, books) = each(
+    ("rates", Books { ..empty, regime: "unknown" }),
+    ("accounts", Books { ..empty, accounts: [income("unknown", 0)] }),
+    ("assets", Books { ..empty, assets: [ship] }),
+    ("losses", Books { ..empty, losses: [Loss { year: 2000, kind: "unknown", amount: 0 }] }),
+    ("prepayments", Books { ..empty, prepayments: [Prepayment { kind: "unknown", amount: 0 }] }),
+  )
+
+  expect assess(books) fails NoRule { title: named, name: "unknown", .. } and named == title
+}

@@ -43,14 +43,32 @@ BadLoss is Shown {
 
 // Refuses a list of losses that can't be what the company brought into this year.
 pub fn check_brought_forward(losses: [Loss], year: Year) fails BadLoss {
-  claim if succeeds { losses.all(loss => loss.year < year) }
+  claim succeeds == can_be_brought_forward(losses, year)
 
   var seen = Set<(Int, Text)>()
-  for loss in losses {
+  for at, loss in losses {
+    invariant every key in seen {
+      any i in 0..at { key == (losses[i].year, losses[i].kind) }
+    }
+
+    invariant every i in 0..at { seen.has((losses[i].year, losses[i].kind)) }
+
     if loss.year >= year { fail BadLoss { year: loss.year, fault: :not_earlier } }
     if seen.has((loss.year, loss.kind)) { fail BadLoss { year: loss.year, fault: :listed_twice } }
     seen.add((loss.year, loss.kind))
   }
+}
+
+pub spec fn can_be_brought_forward(losses: [Loss], year: Int) -> Bool {
+  losses.all(loss => loss.year < year) and every i in 0..losses.size {
+    every j in 0..i {
+      losses[i].year != losses[j].year or losses[i].kind != losses[j].kind
+    }
+  }
+}
+
+pub spec fn have_rules(losses: [Loss], rules: RuleTable<LossRule>) -> Bool {
+  losses.all(loss => rules.find(loss.kind, loss.year) is not none)
 }
 
 // Uses as much of the losses as the profit allows, and returns them oldest first.
@@ -63,6 +81,7 @@ pub fn relieve(
   claim if succeeds { is_permutation(result.map(entry => entry.loss), losses) }
   claim if succeeds { result.all(entry => expires_by_its_rule(entry, rules)) }
   claim if succeeds { is_lawful_relief(result, year, profit) }
+  claim succeeds == have_rules(losses, rules)
 
   var entries = losses.map(loss => with_expiry(loss, rules))
   spec unsorted = entries

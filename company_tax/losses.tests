@@ -44,6 +44,10 @@ test "a loss keeps the period of the year in which it arose" {
     == [2044, 2041]
 }
 
+test "one year may have losses of different kinds" {
+  expect check_brought_forward([loss(2023, 1), loss(2023, 1, "extended")], 2024) succeeds
+}
+
 test "losses that can't be right are refused" {
   expect check_brought_forward([loss(each(2024, 9999), 1)], 2024) fails BadLoss {
     fault: :not_earlier,
