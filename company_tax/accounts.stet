@@ -3,7 +3,7 @@ import csv
 import json { Json }
 import time { Year }
 import ./adjustment { Adjustment, AdjustmentKind }
-import ./money { Amount, Percent, Rupiah }
+import ./money { Amount, Percent, Rupiah, TooLarge }
 import ./rule_table { NoRule, RuleTable }
 
 // One line of the trial balance. Its category names a row of the accounts table.
@@ -43,6 +43,11 @@ pub fn summarize(accounts: [Account], rules: RuleTable<AccountRule>, year: Year)
   claim if succeeds { result.turnover == turnover_of(accounts, rules, year) }
   claim if succeeds { result.adjustments == adjustments_of(accounts, rules, year) }
   claim if succeeds { result.adjustments.all(line => line.is_for_an_account()) }
+  claim if gross(accounts) <= money.safe_total { never fails TooLarge }
+  claim if succeeds { -gross(accounts) <= result.profit <= gross(accounts) }
+  claim if succeeds {
+    -gross(accounts) <= result.adjustments.sum(line => line.amount) <= gross(accounts)
+  }
 
   entries = accounts.map(account => Entry { account, rule: rules.in_force(account.category, year) })
   proof flat_map_same(
@@ -51,11 +56,17 @@ pub fn summarize(accounts: [Account], rules: RuleTable<AccountRule>, year: Year)
     accounts,
     account => reversal_of(account, rules.find(account.category, year)),
   )
+  proof totals_are_within_gross(entries, accounts)
+  proof adjustments_are_within_gross(accounts, rules, year)
   AccountSummary {
     profit: money.total(entries, entry => entry.profit()),
     turnover: money.total(entries, entry => entry.turnover()),
     adjustments: entries.flat_map(entry => entry.adjustments()),
   }
+}
+
+pub spec fn gross(accounts: [Account]) -> Rupiah {
+  accounts.sum(account => account.debit + account.credit)
 }
 
 pub spec fn have_rules(accounts: [Account], rules: RuleTable<AccountRule>, year: Year) -> Bool {
@@ -117,4 +128,33 @@ fn Entry.adjustments(self) -> List<Adjustment> {
   kind = @rule.treatment.adjustment else return []
   amount = money.percent_of(@account.debit - @account.credit, @rule.percent else 100)
   adjustment.unless_zero(kind, amount, @account.name, @rule.basis)
+}
+
+proof fn totals_are_within_gross(entries: [Entry], accounts: [Account]) {
+  require entries.size == accounts.size
+  require every at in 0..entries.size { entries[at].account == accounts[at] }
+  claim -gross(accounts) <= entries.sum(entry => entry.profit()) <= gross(accounts)
+  claim -gross(accounts) <= entries.sum(entry => entry.turnover()) <= gross(accounts)
+
+  if entries.size > 0 {
+    totals_are_within_gross(entries[..entries.size - 1], accounts[..accounts.size - 1])
+  }
+}
+
+proof fn adjustments_are_within_gross(
+  accounts: [Account],
+  rules: RuleTable<AccountRule>,
+  year: Year,
+) {
+  claim -gross(accounts)
+    <= adjustments_of(accounts, rules, year).sum(line => line.amount)
+    <= gross(accounts)
+
+  if accounts.last() is some(last) {
+    earlier = accounts[..accounts.size - 1]
+    adjustments_are_within_gross(earlier, rules, year)
+    lines = reversal_of(last, rules.find(last.category, year))
+    prove -gross([last]) <= lines.sum(line => line.amount) <= gross([last])
+    prove adjustments_of(accounts, rules, year) == adjustments_of(earlier, rules, year) + lines
+  }
 }

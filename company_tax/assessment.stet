@@ -53,6 +53,7 @@ pub fn Books.assess(self, rules: Rules) -> Assessment
   // Nothing is guessed, and books that make sense are only refused for their size.
   claim if succeeds { can_be_assessed(self, rules) }
   claim if can_be_assessed(self, rules) { succeeds or fails TooLarge }
+  claim if gross(self) <= money.safe_total { never fails TooLarge }
 
   claim if succeeds {
     result.accounting_profit + result.adjustments.sum(line => line.amount) == result.taxable_income
@@ -158,6 +159,11 @@ spec fn can_be_assessed(books: Books, rules: Rules) -> Bool {
     and losses.can_be_brought_forward(books.losses, year)
     and losses.have_rules(books.losses, rules.losses)
     and prepayments.have_rules(books.prepayments, rules.prepayments, year)
+}
+
+// All the debits, credits, costs, proceeds and prepayments, with none set against another.
+spec fn gross(books: Books) -> Rupiah {
+  accounts.gross(books.accounts) + assets.gross(books.assets) + prepayments.gross(books.prepayments)
 }
 
 // No account is dropped or counted twice, and each is adjusted as the tax year's rule says.

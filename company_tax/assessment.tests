@@ -168,3 +168,10 @@ test "an entry with no rule is refused, even if it couldn't change the tax" {
 
   expect assess(books) fails NoRule { title: named, name: "unknown", .. } and named == title
 }
+
+test "books of 40 quadrillion rupiah are assessed, whichever side they're on" {
+  amount: Amount = 40_000_000_000_000_000
+  expect assess(books_of(2024, [income("revenue", amount)])).charge.tax == 8_800_000_000_000_000
+  expect assess(books_of(2024, [expense("deductible_expense", amount)])).next_year.losses
+    == [Loss { year: 2024, amount }]
+}

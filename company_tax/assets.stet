@@ -77,6 +77,9 @@ pub fn depreciate_all(
 
   claim if succeeds { result.all(year => follows_its_own_rule(year, rules, start)) }
   claim succeeds == is_valid_register(assets, rules, start)
+  claim if succeeds {
+    -gross(assets) <= result.sum(year => year.taxed_gain - year.depreciation) <= gross(assets)
+  }
 
   var ids = Set<Str>(), years = List<AssetYear>()
   for at, asset in assets {
@@ -94,6 +97,10 @@ pub fn depreciate_all(
   }
 
   years
+}
+
+pub spec fn gross(assets: [Asset]) -> Rupiah {
+  assets.sum(asset => asset.cost + if asset.disposal is some(sale) { sale.proceeds } else { 0 })
 }
 
 pub spec fn is_valid_register(
@@ -224,6 +231,7 @@ pub fn adjustments(years: [AssetYear]) -> List<Adjustment> {
   claim result.all(line => line.kind is :tax_depreciation | :tax_disposal)
   claim adjustment.total_of(result, :tax_depreciation) == -years.sum(year => year.depreciation)
   claim adjustment.total_of(result, :tax_disposal) == years.sum(year => year.taxed_gain)
+  claim result.sum(line => line.amount) == years.sum(year => year.taxed_gain - year.depreciation)
 
   var lines = List<Adjustment>()
   for year in years {

@@ -16,9 +16,13 @@ TooLarge is Shown {
   fn text(self) -> Text { "the amounts add up to more than 92 quadrillion rupiah" }
 }
 
+// Books whose amounts add up to no more than this are proved to fit.
+pub const safe_total = Rupiah(40_000_000_000_000_000)
+
 // Adds up an amount for each item. Only the total has to fit, so the items' order doesn't matter.
 pub fn total<T>(items: [T], amount_of: pure fn(T) -> Rupiah) -> Rupiah fails TooLarge {
   claim if succeeds { result == items.sum(amount_of) }
+  claim succeeds == (Int.min_value() <= items.sum(amount_of).units <= Int.max_value())
 
   var sen: i128 = 0
   for at, item in items {

@@ -2,7 +2,7 @@
 import csv
 import json { Json }
 import time { Year }
-import ./money { Amount, Rupiah }
+import ./money { Amount, Rupiah, TooLarge }
 import ./rule_table { NoRule, RuleTable }
 
 // Its kind names a row of the prepayments table.
@@ -34,6 +34,7 @@ pub fn settle(
 
   claim if succeeds { wastes_no_credit(result.credits, tax) }
   claim (fails NoRule) == not have_rules(prepayments, rules, year)
+  claim if gross(prepayments) <= money.safe_total { never fails TooLarge }
 
   var uncovered = tax, credits = List<Credit>()
   for at, prepayment in prepayments {
@@ -45,6 +46,7 @@ pub fn settle(
     invariant credits.all(line => follows_its_rule(line, rules, year))
     invariant uncovered == max(tax - non_refundable_total(credits), 0)
     invariant wastes_no_credit(credits, tax)
+    invariant 0 <= credits.sum(line => line.credited) <= gross(prepayments[..at])
 
     rule = rules.in_force(prepayment.kind, year)
     credited: Amount = match rule.credit {
@@ -83,6 +85,10 @@ pub spec fn is_fair_credit(line: Credit) -> Bool {
     :non_refundable => line.credited <= line.prepayment.amount
     :not_creditable => line.credited == 0
   }
+}
+
+pub spec fn gross(prepayments: [Prepayment]) -> Rupiah {
+  prepayments.sum(prepayment => prepayment.amount)
 }
 
 pub spec fn have_rules(
