@@ -73,6 +73,9 @@ pub fn Books.assess(self, rules: Rules) -> Assessment
 
   claim if succeeds { deducts_what_the_schedules_show(result) }
   claim if succeeds { result.year == @year and carries_what_is_left(result, self) }
+
+  // A company is never stuck with balances that the library wrote and then refuses.
+  claim if succeeds and @year < 9998 { can_be_assessed(result.next_year, rules) }
   claim if succeeds { result.charge.tax <= result.taxable_income }
   claim if succeeds {
     rules.rates.find(@regime, @year) is some(rule)
@@ -121,6 +124,14 @@ pub fn Books.assess(self, rules: Rules) -> Assessment
   )
   adjustments = summary.adjustments + asset_lines + loss_lines + closing_lines
 
+  proof assets.carried_register_is_valid(
+    asset_years,
+    @assets,
+    rules.assets,
+    book_year_start(year, @first_month),
+    book_year_start(year + 1, @first_month),
+  )
+  proof losses.carried_losses_are_valid(loss_years, @losses_with(new_loss), rules.losses, year)
   charge = rate.charge(taxable_income, summary.turnover)
   Assessment {
     year,

@@ -111,10 +111,7 @@ pub spec fn is_valid_register(
   assets.all(
     asset => rules.find(asset.class, asset.in_service.year) is some(rule)
       and is_valid(asset, rule, start)
-  )
-    and every i in 0..assets.size {
-      every j in 0..i { assets[i].id != assets[j].id }
-    }
+  ) and assets.all_distinct(asset => asset.id)
 }
 
 spec fn is_valid(asset: Asset, rule: AssetRule, start: YearMonth) -> Bool {
@@ -257,4 +254,30 @@ pub fn AssetYear.carried_forward(self) -> Asset? {
 
   if @asset.disposal is not none { return none }
   Asset { ..@asset, depreciated: @asset.depreciated + @depreciation }
+}
+
+pub proof fn carried_register_is_valid(
+  years: [AssetYear],
+  assets: [Asset],
+  rules: RuleTable<AssetRule>,
+  start: YearMonth,
+  next_start: YearMonth,
+) {
+  require is_valid_register(assets, rules, start), years.map(year => year.asset) == assets
+  require years.all(year => follows_its_own_rule(year, rules, start))
+  require start.months_until(next_start) == 12
+  claim is_valid_register(years.filter_map(year => year.carried_forward()), rules, next_start)
+
+  carried_ids_are_distinct(years)
+}
+
+proof fn carried_ids_are_distinct(years: [AssetYear]) {
+  require years.all_distinct(year => year.asset.id)
+  claim years.filter_map(year => year.carried_forward()).all_distinct(asset => asset.id)
+
+  if years.last() is some(last) {
+    earlier = years[..years.size - 1]
+    carried_ids_are_distinct(earlier)
+    prove earlier.filter_map(year => year.carried_forward()).all(asset => asset.id != last.asset.id)
+  }
 }

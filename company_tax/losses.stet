@@ -60,11 +60,7 @@ pub fn check_brought_forward(losses: [Loss], year: Year) fails BadLoss {
 }
 
 pub spec fn can_be_brought_forward(losses: [Loss], year: Int) -> Bool {
-  losses.all(loss => loss.year < year) and every i in 0..losses.size {
-    every j in 0..i {
-      losses[i].year != losses[j].year or losses[i].kind != losses[j].kind
-    }
-  }
+  losses.all(loss => loss.year < year) and losses.all_distinct(loss => (loss.year, loss.kind))
 }
 
 pub spec fn have_rules(losses: [Loss], rules: RuleTable<LossRule>) -> Bool {
@@ -192,4 +188,35 @@ pub fn LossYear.carried_forward(self) -> Loss? {
 
   if @carried == 0 { return none }
   Loss { ..@loss, amount: @carried }
+}
+
+pub proof fn carried_losses_are_valid(
+  entries: [LossYear],
+  losses: [Loss],
+  rules: RuleTable<LossRule>,
+  year: Int,
+) {
+  require is_permutation(entries.map(entry => entry.loss), losses)
+  require can_be_brought_forward(losses, year + 1), have_rules(losses, rules)
+
+  spec carried = entries.filter_map(entry => entry.carried_forward())
+  claim can_be_brought_forward(carried, year + 1) and have_rules(carried, rules)
+
+  permutation_distinct(entries.map(entry => entry.loss), losses, loss => (loss.year, loss.kind))
+  carried_losses_are_distinct(entries)
+}
+
+proof fn carried_losses_are_distinct(entries: [LossYear]) {
+  require entries.all_distinct(entry => (entry.loss.year, entry.loss.kind))
+  claim entries
+    .filter_map(entry => entry.carried_forward())
+    .all_distinct(loss => (loss.year, loss.kind))
+
+  if entries.last() is some(last) {
+    earlier = entries[..entries.size - 1]
+    carried_losses_are_distinct(earlier)
+    prove earlier
+      .filter_map(entry => entry.carried_forward())
+      .all(loss => (loss.year, loss.kind) != (last.loss.year, last.loss.kind))
+  }
 }
