@@ -6,7 +6,29 @@ import ./assessment { Books }
 import ./assets { Asset, Disposal, Method }
 import ./money { Rupiah }
 import ./prepayments { Prepayment }
-import ./samples { sample_rules }
+import ./rules as rule_set { Rules }
+import ./samples
+
+// With `has_reforms`, the sample rules also change in ways that the real law hasn't.
+data Company { first_month: Month, is_listed: Bool, has_reforms: Bool }
+
+fn Company.rules(self) -> Rules {
+  var rows: List<(Str, Str)> = [("rates", "listed,2010,20,1000,0,0,0,")]
+  if @has_reforms {
+    rows.push(("losses", "standard,2017,2,"))
+    rows.push(("assets", "group_1,2019,5,20,40,no,"))
+    rows.push(("prepayments", "pph_24,2021,refundable,"))
+  }
+
+  samples.sample_rules_with(rows)
+}
+
+// Returns the calendar month that's at this position in a tax year.
+fn Company.month(self, year: Int, position: Month) -> YearMonth {
+  var month = YearMonth { year, month: 7 }
+  while month.month != @first_month { month = month.plus_months(-1) else panic("it's recent") }
+  month.plus_months(position - 1) else panic("it's recent")
+}
 
 // Up to about 65 billion rupiah, so that turnover falls on each side of the relief's limits.
 data Figure { millions: u16, sen: u16 }
@@ -14,8 +36,9 @@ data Figure { millions: u16, sen: u16 }
 fn Figure.in_sen(self) -> Int { Int(@millions) * 100_000_000 + @sen }
 fn Figure.rupiah(self) -> Rupiah { Rupiah.units(@in_sen()) }
 
-data Purchase { cost: Figure, month: Month, method: Method }
-data Sale { proceeds: Figure, month: Month }
+type Class = group_1 | group_3
+data Purchase { cost: Figure, position: Month, class: Class, method: Method }
+data Sale { proceeds: Figure, position: Month }
 
 data Events {
   revenue: Figure,
@@ -31,34 +54,35 @@ data Events {
   is_loss_extended: Bool,
 }
 
-data ModelAsset { purchase: Purchase, value: Int, months_used: Int }
+data ModelAsset { purchase: Purchase, value: Int, life_months: Int, months_used: Int }
 data ModelLoss { last_year: Int, left: Int }
 data Outcome { taxable: Int, tax: Int, balance: Int, asset_values: List<Int>, losses: List<Int> }
-type Model { assets: List<ModelAsset> = [], losses: List<ModelLoss> = [] }
+type Model { company: Company, assets: List<ModelAsset> = [], losses: List<ModelLoss> = [] }
 
 fn nearest(numerator: i128, denominator: i128) -> Int {
   Int((2 * numerator + denominator) / (2 * denominator))
 }
 
-// Every asset is in group 1, which lasts four years, at 25% of its cost or 50% of its value.
+// Each month takes an equal share of the cost, or twice that share of the year's opening value.
 fn ModelAsset.depreciate(edit self, months: Int) -> Int {
-  var twelfths: i128 = 0
+  var shares: i128 = 0
   for _ in 0..months {
-    twelfths += if @purchase.method is :straight_line {
-      25 * @purchase.cost.in_sen()
-    } else {
-      50 * @value
-    }
-
+    shares += if @purchase.method is :straight_line { @purchase.cost.in_sen() } else { 2 * @value }
     @months_used += 1
   }
 
-  amount = if @months_used >= 48 { @value } else { min(@value, nearest(twelfths, 1_200)) }
+  is_worn_out = @months_used >= @life_months
+  amount = if is_worn_out { @value } else { min(@value, nearest(shares, @life_months)) }
   @value -= amount
   amount
 }
 
-fn Model.asset_deductions(edit self, events: Events) -> Int {
+fn Company.life_months(self, year: Int, purchase: Purchase) -> Int {
+  if purchase.class is :group_3 { return 192 }
+  if @has_reforms and @month(year, purchase.position).year >= 2019 { 60 } else { 48 }
+}
+
+fn Model.asset_deductions(edit self, year: Int, events: Events) -> Int {
   var deductions = 0
 
   // All of a sold asset's value is deducted, however that's split between depreciation and the
@@ -69,15 +93,20 @@ fn Model.asset_deductions(edit self, events: Events) -> Int {
 
   for edit asset in @assets { deductions += asset.depreciate(12) }
   if events.purchase is some(purchase) {
-    var asset = ModelAsset { purchase, value: purchase.cost.in_sen(), months_used: 0 }
-    deductions += asset.depreciate(13 - purchase.month)
+    life_months = @company.life_months(year, purchase)
+    var asset = ModelAsset { purchase, value: purchase.cost.in_sen(), life_months, months_used: 0 }
+    deductions += asset.depreciate(13 - purchase.position)
     @assets.push(asset)
   }
 
   deductions
 }
 
-fn model_tax(year: Int, taxable: Int, turnover: Int) -> Int {
+fn Company.tax(self, year: Int, taxable: Int, turnover: Int) -> Int {
+  if @is_listed {
+    return nearest(taxable * if year < 2020 { 20 } else { 19 }, 100) / 100 * 100
+  }
+
   percent = if year < 2020 { 25 } else { 22 }
   var relieved = taxable
   if turnover > 480_000_000_000 {
@@ -92,10 +121,11 @@ fn Model.run(edit self, year: Int, events: Events) -> Outcome {
   phones = events.phones.in_sen()
   deductible_phones = if year < 2022 { phones / 2 } else { phones }
   var income = events.revenue.in_sen() - events.costs.in_sen() - deductible_phones
-  income -= @asset_deductions(events)
+  income -= @asset_deductions(year, events)
   if income < 0 {
+    usual_years = if @company.has_reforms and year >= 2017 { 2 } else { 5 }
     @losses.push(ModelLoss {
-      last_year: year + if events.is_loss_extended { 10 } else { 5 },
+      last_year: year + if events.is_loss_extended { 10 } else { usual_years },
       left: -income,
     })
 
@@ -110,17 +140,19 @@ fn Model.run(edit self, year: Int, events: Events) -> Outcome {
 
   @losses.retain(loss => loss.left > 0 and loss.last_year > year)
   taxable = income / 100_000 * 100_000
-  tax = model_tax(year, taxable, events.revenue.in_sen() + events.interest.in_sen())
+  tax = @company.tax(year, taxable, events.revenue.in_sen() + events.interest.in_sen())
+  var balance = tax - events.foreign_tax.in_sen()
+  if not (@company.has_reforms and year >= 2021) { balance = max(balance, 0) }
   Outcome {
     taxable,
     tax,
-    balance: max(tax - events.foreign_tax.in_sen(), 0) - events.installments.in_sen(),
+    balance: balance - events.installments.in_sen(),
     asset_values: @assets.map(asset => asset.value),
     losses: @losses.map(loss => loss.left),
   }
 }
 
-fn enter(edit books: Books, events: Events) {
+fn enter(edit books: Books, company: Company, events: Events) {
   books.accounts = [
     samples.income("revenue", events.revenue.rupiah()),
     samples.income("deposit_interest", events.interest.rupiah()),
@@ -137,28 +169,30 @@ fn enter(edit books: Books, events: Events) {
   books.losses.reverse()  // Their order in the books mustn't matter.
 
   if events.sale is some(sale) and not books.assets.is_empty() {
-    month = YearMonth { year: books.year, month: sale.month }
+    month = company.month(books.year, sale.position)
     books.assets[0].disposal = Disposal { month, proceeds: sale.proceeds.rupiah() }
   }
 
   if events.purchase is some(purchase) {
     books.assets.push(Asset {
       id: "bought in {books.year}",
-      class: "group_1",
+      class: purchase.class.name,
       method: purchase.method,
-      in_service: YearMonth { year: books.year, month: purchase.month },
+      in_service: company.month(books.year, purchase.position),
       cost: purchase.cost.rupiah(),
       depreciated: 0,
     })
   }
 }
 
-// Twelve years are enough for any loss to expire, and they cross the changes of 2020 and 2022.
-test "twelve years of a company agree with the model" (history: [Events; 12]) {
-  rules = sample_rules()
-  var books = Books { year: 2014, regime: "resident", accounts: [] }, model = Model {}
+// Twelve years are enough for any loss to expire, and they cross every change in the rules.
+test "twelve years of a company agree with the model" (company: Company, history: [Events; 12]) {
+  rules = company.rules()
+  regime = if company.is_listed { "listed" } else { "resident" }
+  var books = Books { year: 2014, first_month: company.first_month, regime, accounts: [] }
+  var model = Model { company }
   for elapsed, events in history {
-    enter(edit books, events)
+    enter(edit books, company, events)
     result = books.assess(rules)
     books = result.next_year
     actual = Outcome {

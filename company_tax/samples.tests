@@ -7,9 +7,16 @@ const sample_files = embed "sample_rules/"
 
 pub fn sample_rules() -> Rules { Rules.read(title => sample_table(title)) }
 
-// The sample rules, with more rows at the end of one table.
-pub fn sample_rules_with(changed: Str, rows: Str) -> Rules {
-  Rules.read(title => sample_table(title) + if title == changed { rows } else { "" })
+// The sample rules, with more rows. Each row follows the title of its table.
+pub fn sample_rules_with(rows: [(Str, Str)]) -> Rules {
+  Rules.read(title => {
+    var text = sample_table(title)
+    for (changed, row) in rows {
+      if changed == title { text.add("{row}\n") }
+    }
+
+    text
+  })
 }
 
 fn sample_table(title: Str) -> Text {
