@@ -1,4 +1,6 @@
 // These tests run the real main on a simulated machine.
+import company_tax { Account, Amount, Asset, Disposal, Loss, Prepayment, Rupiah }
+import time
 import server/scenarios { CommandResult, run_command, start_command, write_file }
 
 const example: [u8] = embed "../example/books-2024.json"
@@ -107,4 +109,122 @@ test "output that's lost exits with 3" with scenarios {
     process.close_output()
     expect process.wait_for_exit(1m) == 3
   })
+}
+
+// Between them, these make every kind of line that a report can have.
+data Figures {
+  first_month: time.Month,
+  sales: u32,
+  costs: u32,
+  gifts: u32,
+  interest: u32,
+  dividends: u32,
+  book_depreciation: u32,
+  van_cost: u32,
+  van_proceeds: u32?,
+  old_loss: u32,
+  recent_loss: u32,
+  foreign_tax: u32,
+  installments: u32,
+}
+
+fn sen(units: u32) -> Amount { Rupiah.units(units) }
+
+fn Figures.books(self) -> Books {
+  month = time.YearMonth { year: 2024, month: 7 }
+  van = Asset {
+    id: "Van",
+    class: "group_2",
+    method: :declining_balance,
+    in_service: time.YearMonth { year: 2022, month: 3 },
+    cost: sen(@van_cost),
+    depreciated: sen(@van_cost / 3),
+    disposal: @van_proceeds.map(proceeds => Disposal { month, proceeds: sen(proceeds) }),
+  }
+
+  Books {
+    year: 2024,
+    first_month: @first_month,
+    regime: "resident",
+    new_loss_kind: "extended",
+    accounts: [
+      Account { name: "Sales", category: "revenue", credit: sen(@sales) },
+      Account { name: "Costs", category: "deductible_expense", debit: sen(@costs) },
+      Account { name: "Gifts", category: "donations", debit: sen(@gifts) },
+      Account { name: "Interest", category: "deposit_interest", credit: sen(@interest) },
+      Account { name: "Dividends", category: "exempt_dividends", credit: sen(@dividends) },
+      Account { name: "Wear", category: "book_depreciation", debit: sen(@book_depreciation) },
+    ],
+    assets: [van],
+    losses: [
+      Loss { year: 2019, amount: sen(@old_loss) },
+      Loss { year: 2023, kind: "extended", amount: sen(@recent_loss) },
+    ],
+    prepayments: [
+      Prepayment { kind: "pph_24", amount: sen(@foreign_tax) },
+      Prepayment { kind: "pph_25", amount: sen(@installments) },
+    ],
+  }
+}
+
+fn assessed_by_the_library(books: Books) -> Assessment {
+  files = Map.of(company_tax.sample_rule_files, ((name, bytes)) => (Text(name), bytes.utf8_lossy()))
+  books.assess(Rules.read(title => files["{title}.csv"]))
+}
+
+test "the JSON that's printed is all of the library's answer" (figures: Figures) with scenarios {
+  with_tool(() => {
+    expected = assessed_by_the_library(figures.books())
+    write_file("books.json", json.encode(figures.books()))
+    expect json.decode<Assessment>(run_command("rules books.json --print json").stdout) == expected
+    expect json.decode_strict<Books>(run_command("rules books.json --print next-year").stdout)
+      == expected.next_year
+  })
+}
+
+// Returns the amounts in one line of a report, whose columns are at least two spaces apart.
+fn amounts_in(line: Str) -> List<Rupiah> {
+  line.split_text("  ").filter_map(cell => Rupiah.read(cell.trim().replace(",", "")))
+}
+
+fn amounts_beside(label: Str, printed: Str) -> List<Rupiah> {
+  printed.lines().filter(line => line.starts_with(label)).flat_map(line => amounts_in(line))
+}
+
+// Adds a total to the indented lines below it, as a reader would.
+fn added_up_from(label: Str, printed: Str) -> Rupiah {
+  lines = printed.lines()
+  top = lines.find_where(line => line.starts_with(label)) else panic("there's no {label}")
+  var total = amounts_in(lines[top]).sum()
+  for line in lines[top + 1..] {
+    if not line.starts_with(" ") { break }
+    total += amounts_in(line).sum()
+  }
+
+  total
+}
+
+test "a report adds up as it's printed, and has the library's figures" (figures: Figures) {
+  result = assessed_by_the_library(figures.books())
+  printed = render(result, :report)
+  expect added_up_from("Accounting profit", printed) == result.fiscal_profit
+  expect added_up_from("Fiscal profit", printed) == result.taxable_income
+  expect added_up_from("Tax at", printed) == result.charge.tax
+  expect added_up_from("Tax for the year", printed)
+    == result.settlement.due - result.settlement.overpaid
+
+  expect amounts_beside("Accounting profit", printed) == [result.accounting_profit]
+  expect amounts_beside("Fiscal profit", printed) == [result.fiscal_profit]
+  expect amounts_beside("Taxable income", printed) == [result.taxable_income]
+  expect amounts_beside("Tax for the year", printed) == [result.charge.tax]
+  expect amounts_beside("Tax due", printed) == [result.settlement.due]
+  expect amounts_beside("Overpaid", printed).sum() == result.settlement.overpaid
+
+  van = result.assets[0]
+  expect amounts_beside("Van", printed)
+    == [van.asset.cost, van.asset.depreciated, van.depreciation, van.value_left]
+  for entry in result.losses {
+    expect amounts_beside("{entry.loss.year}, usable through {entry.last_year}", printed)
+      == [entry.loss.amount, entry.used, entry.expired, entry.carried]
+  }
 }
