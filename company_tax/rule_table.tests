@@ -52,6 +52,15 @@ test "any rows that are written as CSV give each year the latest rule so far" (l
   }
 }
 
+test "a long table is read to its last row" {
+  var text = "name,from_year,percent\n"
+  for row in 0..5_000 { text.add("levy {row / 50},{2000 + row % 50},{row % 101}\n") }
+  rules = levies(text)
+  for row in 0..5_000 {
+    expect rules.in_force("levy {row / 50}", 2000 + row % 50).percent == Percent(row % 101)
+  }
+}
+
 test "a spreadsheet's semicolons, decimal commas, blank rows and notes are read" {
   rules = levies("name;from_year;percent;note\r\n;;;\r\n base ;2020;12,5;see Art. 17, 31E\r\n")
   expect rules.in_force("base", 2020).percent == 12.5
