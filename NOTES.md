@@ -9,6 +9,7 @@ SPEC.md is a short brief, so these were decided without the owner. A tax special
 3. **Is overpaid tax carried into next year?** No. It's reported as overpaid, since Indonesia refunds it. Only assets and losses are carried.
 4. **Who applies the limit on credit for foreign tax (Article 24)?** The caller, who enters the amount that may be credited. The library only keeps it from being refunded.
 5. **Which year's rule applies?** For accounts, rates and prepayments, the tax year's. For a loss, that of the year it arose. For an asset, that of the calendar year it went into service.
+6. **Does `new_loss_kind` last beyond one year?** Yes, it's carried into next year's books like the regime. A company whose longer loss period has ended has to change it by hand.
 
 ## Rules that must always hold
 
@@ -34,7 +35,7 @@ SPEC.md is a short brief, so these were decided without the owner. A tax special
 - So are a loss from this year or later, and two losses of one year and kind. A loss that has already expired is accepted, and shown as expired.
 - `new_loss_kind` needs a row in force even in a year with a profit. So if the losses table has no `standard` row, the books have to name a kind.
 - What's unused of a loss at the end of its last year is shown as expired in that year, and isn't carried.
-- Next year's books keep this year's `first_month`, `regime` and `new_loss_kind`.
+- Next year's books keep this year's `first_month` and `regime`.
 - Non-refundable credits are set against the tax before refundable ones, in the order listed. What's over is lost.
 - Turnover of zero or less gets the whole relief.
 - Tax years run from 1 to 9998, and a total can be up to about 92 quadrillion rupiah.

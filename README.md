@@ -45,7 +45,7 @@ See [the example](example/books-2024.json). Amounts are rupiah with at most two 
 | `accounts` | `name`, `category` (a name in accounts.csv), and `debit` or `credit` |
 | `assets` | `id`, `class` (a name in assets.csv), `method` (`straight_line` or `declining_balance`), `in_service` (a month), `cost`, `depreciated` (the tax depreciation of earlier years), and, if it's sold or scrapped this year, `disposal` with `month` and `proceeds` |
 | `losses` | `year`, the unused `amount`, and `kind` (a name in losses.csv, `standard` if left out) |
-| `new_loss_kind` | The kind of this year's loss, if there is one (`standard` if left out) |
+| `new_loss_kind` | The kind of this year's loss, if there is one. It's a name in losses.csv even in a year with a profit (`standard` if left out) |
 | `prepayments` | `kind` (a name in prepayments.csv) and `amount` |
 
 ## The tables
@@ -62,14 +62,26 @@ Every row has a `name`, a `from_year` and a `basis`, which is the legal referenc
 
 ## What's proved
 
-For any books and tables that the library accepts:
+The proofs begin with the books and the tables' rows as values, and end at the assessment that the library returns. They show that it follows the tables and NOTES.md, and not that those follow the law. For any books and tables:
 
-- Accounting profit plus the listed adjustments is exactly the taxable income, and the lines for losses, depreciation and disposals add up to the totals of their schedules.
-- Losses are used oldest first, never after the period that their rule gives, and never beyond the fiscal profit. Up to that profit, all that can be used is used. Each loss is wholly used, expired or carried into next year.
-- An asset's earlier depreciation plus this year's never exceeds its cost, and that sum is what's carried into next year. A loss on its disposal is no more than the value that's left. The earlier depreciation is taken from the books on trust.
-- The tax is between zero and the taxable income. What's due or overpaid is that tax less the credits, no prepayment is credited for more than was paid, and an overpayment is no more than the prepayments that were found to be refundable.
-- The library's own arithmetic never overflows. A total that doesn't fit is refused.
+- **Finding a rule.** A table keeps every row that was read, and refuses two with the same name and year. The row in force is the latest of its name that has started. Accounts, rates and prepayments take the tax year's row, a loss that of the year it arose, and an asset that of the calendar year it went into service.
+- **Refusals.** Books are refused if any entry has no rule, if the year is out of range, or if an asset or a loss breaks a rule in NOTES.md. The only other refusal is for a total that doesn't fit, which can't happen while the debits, credits, costs, proceeds and prepayments add up to 40 quadrillion rupiah or less. The library's own arithmetic never overflows.
+- **The reconciliation.** Accounting profit plus the listed adjustments is exactly the taxable income. The profit and the turnover are the totals of their accounts, and each account has just the adjustment that its rule gives. The lines for losses, depreciation and disposals add up to the totals of their schedules. A new loss is the negative fiscal profit, and the rounding goes down to the next multiple of the rule's step.
+- **Losses** are used oldest first, never after the period that their rule gives, and never beyond the fiscal profit. Up to that profit, all that can be used is used. Each loss is wholly used, expired or carried into next year.
+- **Assets.** The year's depreciation, and the gain or loss on a disposal, are what the rule gives, to the sen. Earlier depreciation plus this year's never exceeds the cost, and a loss on a disposal is no more than the value that's left. The earlier depreciation is taken from the books on trust, so the limit holds over an asset's life only if each year starts from the balances that the last one carried.
+- **The tax** is the rule's rate less its relief, rounded as NOTES.md says, and is between zero and the taxable income.
+- **Prepayments** are each credited once, as their row says. A non-refundable one loses only what's over the tax that's left. What's due or overpaid is the tax less the credits, and an overpayment is no more than the refundable prepayments.
+- **Next year's books** keep the first month, the regime and the kind of new loss. They have each asset that wasn't disposed of, changed only by this year's depreciation, what's left of each unexpired loss, and no accounts or prepayments. Under the same tables, and through the year 9998, they pass every check for a refusal but the one on size.
+
+## What's checked at run time
+
+Amounts can't be negative, percentages are from 0 to 100, an asset's earlier depreciation is within its cost, and a row of accounts.csv can't contradict itself. JSON or CSV that breaks one of these is refused. Stet code that builds such a value panics.
 
 ## What's only tested
 
-Reading the tables and finding the row in force; the accounting profit and turnover; the amount of each account's adjustment, each year's depreciation, the rounding, the tax and the credit for foreign tax; which books are refused; and all of the command, including its report and JSON. The tests have worked examples of Articles 6(2), 11 and 31E, generated twelve-year histories that are compared with a separate model, and books with 200,000 assets.
+- Reading CSV text into rows, and passing those to the right table.
+- Which reason a refusal gives, and its wording.
+- How the totals for assets and losses are split into lines of the reconciliation, those lines' labels, a loss's legal reference, and the order of the lines and of the list of losses.
+- All of the command. On generated books, its JSON is compared with the library's answer, and its report is added up as it's printed.
+
+The tests also have worked examples of Articles 6(2), 11 and 31E, generated twelve-year histories that are compared with a separate model, and books with 200,000 assets.
