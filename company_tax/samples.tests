@@ -19,7 +19,7 @@ pub fn sample_rules_with(rows: [(Str, Str)]) -> Rules {
   })
 }
 
-fn sample_table(title: Str) -> Text {
+pub fn sample_table(title: Str) -> Text {
   (_, bytes) =
     sample_files.first_where(((name, _)) => name == "{title}.csv") else panic("it's there")
   bytes.utf8_lossy()

@@ -1,0 +1,56 @@
+import csv
+import ./samples
+
+type Title = accounts | assets | losses | rates | prepayments
+
+// Reads the sample rules with another cell in one table's first row. It's none if they're refused.
+fn rules_with(title: Title, column: Str, cell: Str, separator: csv.Separator) -> Rules? {
+  var rows = csv.rows(samples.sample_table(title.name), ',')
+  at = rows[0].find(column) else panic("the table has that column")
+  rows[1][at] = cell
+
+  var writer = csv.Writer.for_programs(separator)
+  for row in rows { writer.write_row(row) }
+  text = writer.take_text()
+  Rules.read(name => if name == title.name { text } else { samples.sample_table(name) }) catch _ {
+    return none
+  }
+}
+
+// The columns of amounts and years, where a mark before three digits can only be for thousands.
+fn number_columns(title: Title) -> List<Text> {
+  rows = csv.rows(samples.sample_table(title.name), ',')
+  var columns = List<Text>()
+  for at, column in rows[0] {
+    if rows[1][at].to_int() is not none and not column.contains("percent") { columns.push(column) }
+  }
+
+  columns
+}
+
+type Thousands = Int where 1 <= it <= 999
+type Ones = Int where 0 <= it <= 999
+
+test "no table takes a thousands mark for a decimal mark" (thousands: Thousands, ones: Ones) {
+  separator: csv.Separator = each(',', ';', '\t')
+  cell = "{thousands}{each(".", ",")}{ones.zero_pad(3)}"
+  for title in Title.all {
+    for column in number_columns(title) {
+      expect rules_with(title, column, cell, separator) is none
+    }
+  }
+}
+
+test "sen, a percentage with three places, and a name that looks like a number are read" {
+  (separator, mark) = each((csv.Separator(','), "."), (';', ","))
+  (column, cell) = each(
+    ("round_down_to", "1{mark}50"),
+    ("round_down_to", "0{mark}010"),
+    ("round_down_to", "1000{mark}000"),
+    ("percent", "3{mark}125"),
+    ("relief_percent", "33{mark}330"),
+    ("name", "5{mark}100"),
+    ("basis", "4{mark}200"),
+  )
+  expect rules_with(:rates, column, cell, separator) is not none
+}
