@@ -50,7 +50,7 @@ See [the example](example/books-2024.json). Amounts are rupiah with at most two 
 
 ## The tables
 
-Every row has a `name`, a `from_year` and a `basis`, which is the legal reference to show beside the result. A row holds from its year until a later row with the same name replaces it. Other columns are ignored. A file that's separated by semicolons has decimal commas.
+Every row has a `name`, a `from_year` and a `basis`, which is the legal reference to show beside the result. A row holds from its year until a later row with the same name replaces it. Other columns are ignored. A file that's separated by semicolons has decimal commas. Numbers have no thousands marks, so an amount such as `1.000` or `1,000` is refused.
 
 | File | Its other columns |
 |-|-|

@@ -29,6 +29,14 @@ MissingColumn is Shown {
   fn text(self) -> Text { "there's no column \"{@column}\"" }
 }
 
+data ThousandsMark { column: Text, line: Int }
+
+ThousandsMark is Shown {
+  fn text(self) -> Text {
+    "{@column}: must be written without a thousands mark, on line {@line}"
+  }
+}
+
 // An entry names a rule that isn't in force in that year.
 pub data NoRule { title: Text, name: Text, year: Year }
 
@@ -92,17 +100,34 @@ fn read_rows<Rule: Owned + csv.Csv>(text: Str) -> List<Row<Rule>> {
 
   var reader = csv.named_reader(text, separator), rows = List<Row<Rule>>()
   reader.rename_columns(name => name.trim())
-  for column in csv.column_names<RowKey>() + csv.column_names<Rule>() {
+  columns = csv.column_names<RowKey>() + csv.column_names<Rule>()
+  for column in columns {
     if not reader.names.has(column) { fail MissingColumn { column } }
   }
 
   while reader.next() {
     if reader.row.all(cell => cell.is_blank()) { continue }
+    for column in columns {
+      if reader.get(column) is some(cell) and has_thousands_mark(column, cell) {
+        fail ThousandsMark { column, line: reader.line }
+      }
+    }
+
     key = reader.decode<RowKey>(options)
     rows.push(Row { key, rule: reader.decode<Rule>(options), line: reader.line })
   }
 
   rows
+}
+
+const marks = ascii_set(".,")
+
+// Finds a number such as 1.000 or 25,500, which could be decoded as a thousandth of what's meant.
+fn has_thousands_mark(column: Str, cell: Str) -> Bool {
+  // Text isn't a number, and a percentage can have three decimal places.
+  if column is "name" | "basis" or column.ends_with("percent") { return false }
+  [thousands, ones] = cell.trim().split_in(marks).list() else return false
+  ones.size == 3 and thousands.to_int() is some(count) and 1 <= count <= 999
 }
 
 // Returns the latest rule of this name that starts in the year or before it.
