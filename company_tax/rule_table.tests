@@ -79,3 +79,8 @@ test "a mistake in a table is refused, and the message says where it is" {
   expect refusal("name;from_year;percent\nbase;2020;1.000\n")
     .contains("should be a comma, on line 2")
 }
+
+test "a new rate whose name was pasted with a no-break space doesn't leave the old one in force" {
+  expect refusal("name,from_year,percent\nbase,2010,25\nbase\u{a0},2020,22\n")
+    == "the levies table: name: has a character that can't be seen, on line 3"
+}
