@@ -1,3 +1,4 @@
+import unicode
 import ./money { Percent }
 
 data Levy { percent: Percent }
@@ -83,4 +84,34 @@ test "a mistake in a table is refused, and the message says where it is" {
 test "a new rate whose name was pasted with a no-break space doesn't leave the old one in force" {
   expect refusal("name,from_year,percent\nbase,2010,25\nbase\u{a0},2020,22\n")
     == "the levies table: name: has a character that can't be seen, on line 3"
+}
+
+// Some blank letters and marks, and every space, control and formatting character.
+fn unseen_chars() -> List<Char> {
+  var chars: List<Char> = ['\u{34f}', '\u{115f}', '\u{3164}', '\u{fe0f}']
+  for category in ["Z", "Cc", "Cf"] {
+    ranges = unicode.category_ranges(category) else panic("it's a category")
+    for range in ranges.chunks(2) {
+      for code in range[0]..=range[1] { chars.push(Char.of(u32(code)) else panic("it's a Char")) }
+    }
+  }
+
+  chars
+}
+
+test "a row that looks as if it replaces another either does, or is refused" {
+  for unseen in unseen_chars() {
+    for name in ["{unseen}low rate", "low{unseen}rate", "low rate{unseen}"] {
+      rules = levies("name,from_year,percent\nlow rate,2010,25\n\"{name}\",2020,22\n") catch _ {
+        continue
+      }
+
+      expect (name, rules.in_force("low rate", 2020).percent) == (name, 22)
+    }
+  }
+}
+
+test "a name may have spaces, punctuation and letters of any script" {
+  name = each("PPh 4(2) – sewa", "café", "法人税")
+  expect levies("name,from_year,percent\n{name},2020,22\n").in_force(name, 2020).percent == 22
 }
