@@ -1,13 +1,22 @@
 // A table of named rules that change over the years.
 import csv
 import time { Year }
+import unicode
 
 // Each row holds from its year until a later row with the same name replaces it.
 pub type RuleTable<Rule: Owned> { title: Text, versions: Map<Text, List<Version<Rule>>> }
 
 type Version<Rule: Owned> { from_year: Year, rule: Rule }
 
-type Name = Text where not it.is_empty(), "can't be blank"
+// A row with an unseen character in its name would look as if it replaced a rule, and wouldn't.
+type Name = Text
+  where not it.is_empty(), "can't be blank",
+    is_all_visible(it), "has a character that can't be seen"
+
+// The plain space counts as visible, and no other space does.
+fn is_all_visible(text: Str) -> Bool {
+  text.chars.all(char => unicode.is_printable(char) and not unicode.is_default_ignorable(char))
+}
 
 // The columns that every table has. The rule is decoded apart from these, because with a generic
 // `format.Flat` field here, a project that adds this package is told that it isn't fully proved.
