@@ -228,3 +228,10 @@ test "a report adds up as it's printed, and has the library's figures" (figures:
       == [entry.loss.amount, entry.used, entry.expired, entry.carried]
   }
 }
+
+test "one very long name doesn't pad every line of the report" {
+  gift = Account { name: "Gift", category: "donations", debit: 1 }
+  accounts = List.filled(100, gift) + [Account { ..gift, name: "x".repeat(10_000) }]
+  result = assessed_by_the_library(Books { year: 2024, regime: "resident", accounts })
+  expect render(result, :report).size < 30_000
+}
