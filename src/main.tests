@@ -235,3 +235,24 @@ test "one very long name doesn't pad every line of the report" {
   result = assessed_by_the_library(Books { year: 2024, regime: "resident", accounts })
   expect render(result, :report).size < 30_000
 }
+
+type Repeats = Int where 1 <= it <= 300
+
+fn report_with_names(figures: Figures, name: Str) -> Text {
+  var result = assessed_by_the_library(figures.books())
+  for edit line in result.adjustments { line.subject = name }
+  result.assets[0].asset.id = name
+  result.settlement.credits[0].prepayment.kind = name
+  render(result, :report)
+}
+
+test "a report has all of any name, and no line grows with it" (
+  figures: Figures,
+  piece: Text,
+  repeats: Repeats,
+) {
+  name = "{piece}§".repeat(repeats)
+  printed = report_with_names(figures, name)
+  expect printed.lines().all(line => line.char_count() <= 160)
+  expect printed.count("§") == report_with_names(figures, "§").count("§") * name.count("§")
+}
