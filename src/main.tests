@@ -256,3 +256,27 @@ test "a report has all of any name, and no line grows with it" (
   expect printed.lines().all(line => line.char_count() <= 160)
   expect printed.count("§") == report_with_names(figures, "§").count("§") * name.count("§")
 }
+
+test "a long label is wrapped, and keeps its figure even if it's blank" {
+  name = "Gifts to the village festival, the school's sports day and the harbor regatta"
+  accounts = [Account { name, category: "donations", debit: 5 }]
+  asset = Asset {
+    id: " ".repeat(100),
+    class: "group_1",
+    method: :straight_line,
+    in_service: time.YearMonth { year: 2010, month: 1 },
+    cost: 7,
+    depreciated: 7,
+  }
+
+  books = Books { year: 2024, regime: "resident", accounts, assets: [asset] }
+  printed = render(assessed_by_the_library(books), :report)
+  lines = printed.lines()
+  expect lines[2..6].join("\n") == """
+    Accounting profit                                                         -5.00
+      Disallowed expense: Gifts to the village festival, the school's sports   5.00  Art. 9(1)g
+        day and the harbor regatta
+    Fiscal profit                                                              0.00
+    """
+  expect amounts_in(lines[lines.size - 1]) == [7, 7, 0, 0]
+}

@@ -1,11 +1,15 @@
 // Lays an assessment out for a person to read.
 import company_tax { Adjustment, Assessment, Rupiah }
 import unicode
+import unicode/wrapping
+
+// Every line is padded to the longest label, so a label with more characters than this is wrapped.
+const label_width = 72
 
 pub fn render(assessment: Assessment) -> Text {
   sections = [
     "Tax year {assessment.year}, in rupiah\n",
-    unicode.format_table(reconciliation(assessment) + payment(assessment), [:left, :right]),
+    lay_out(reconciliation(assessment) + payment(assessment), [:left, :right]),
     asset_schedule(assessment),
     loss_schedule(assessment),
   ]
@@ -100,5 +104,34 @@ fn schedule_row(label: Str, amounts: [company_tax.Amount]) -> List<Text> {
 // Returns nothing if there are no rows.
 fn schedule(headings: List<Text>, rows: List<List<Text>>) -> Text {
   if rows.is_empty() { return "" }
-  unicode.format_table([headings] + rows, [:left, :right, :right, :right, :right])
+  lay_out([headings] + rows, [:left, :right, :right, :right, :right])
+}
+
+// Each row begins with its label, and the rest of a long label goes below the row's figures.
+fn lay_out(take rows: List<List<Text>>, alignments: [unicode.Align]) -> Text {
+  var lines = List<List<Text>>()
+  for row in take rows {
+    if row.first() is some(label) and label.char_count() > label_width {
+      indent = if label.starts_with("  ") { "  " } else { "" }
+      for at, piece in wrap(label) {
+        lines.push(if at == 0 { ["{indent}{piece}"] + row[1..] } else { ["    {piece}"] })
+      }
+    } else {
+      lines.push(row)
+    }
+  }
+
+  unicode.format_table(lines, alignments)
+}
+
+// Breaks a label at its spaces, and inside any word that's too long. There's at least one piece.
+fn wrap(label: Str) -> List<Text> {
+  var pieces = List<Text>()
+  for line in wrapping.at_spaces(label, F64(label_width), word => F64(word.char_count())) {
+    for chars in line.char_list().chunks(label_width) {
+      pieces.push(chars.map(char => "{char}").join(""))
+    }
+  }
+
+  if pieces.is_empty() { [""] } else { pieces }
 }
