@@ -175,3 +175,46 @@ test "books of 40 quadrillion rupiah are assessed, whichever side they're on" {
   expect assess(books_of(2024, [expense("deductible_expense", amount)])).next_year.losses
     == [Loss { year: 2024, amount }]
 }
+
+test "each asset and loss has its own lines, with its own name and legal reference" {
+  rules = samples.sample_rules_with([("assets", "software,2009,4,25,50,no,Art. 11A")])
+  sale = assets.Disposal { month: YearMonth { year: 2024, month: 10 }, proceeds: 800_000_000 }
+  books = Books {
+    ..books_of(2024, [income("revenue", 500_000_000)]),
+    assets: [
+      truck(2024, 1),
+      Asset { ..truck(2024, 1), id: "payroll", class: "software", disposal: sale },
+    ],
+    losses: [Loss { year: 2023, amount: 300 }, Loss { year: 2016, kind: "extended", amount: 200 }],
+  }
+
+  result = books.assess(rules)
+  expect result.adjustments.map(line => (line.kind, line.subject, line.amount, line.basis)) == [
+    (:tax_depreciation, "truck", -120_000_000, "Art. 11"),
+    (:tax_depreciation, "payroll", -180_000_000, "Art. 11A"),
+    (:tax_disposal, "payroll", 20_000_000, "Art. 11A"),
+    (:loss_used, "2016", -200, "Art. 31A(1)c"),
+    (:loss_used, "2023", -300, "Art. 6(2)"),
+    (:rounding, "", -500, ""),
+  ]
+}
+
+test "a refusal names the asset or the loss that's at fault" {
+  books = books_of(2024, [])
+  crane = Asset { ..truck(2024, 1), id: "crane" }
+  expect assess(Books { ..books, assets: [truck(2024, 1), crane, crane] }) fails BadAsset {
+    id: "crane",
+    fault: :listed_twice,
+  }
+
+  expect assess(Books { ..books, assets: [crane, truck(2025, 1)] }) fails BadAsset {
+    id: "truck",
+    fault: :not_yet_in_service,
+  }
+
+  early = Loss { year: 2020, amount: 1 }
+  expect assess(Books { ..books, losses: [early, Loss { ..early, year: 2030 }] }) fails BadLoss {
+    year: 2030,
+    fault: :not_earlier,
+  }
+}

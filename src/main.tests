@@ -280,3 +280,10 @@ test "a long label is wrapped, and keeps its figure even if it's blank" {
     """
   expect amounts_in(lines[lines.size - 1]) == [7, 7, 0, 0]
 }
+
+test "exempt income is labeled as such, which the example doesn't show" with scenarios {
+  with_tool(() => {
+    printed = run_with(`"accounts":[{"name":"Shares","category":"exempt_dividends","credit":5}]`)
+    expect printed.stdout.lines().has("  Exempt income: Shares  -5.00  Art. 4(3)f")
+  })
+}
