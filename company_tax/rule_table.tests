@@ -115,3 +115,8 @@ test "a name may have spaces, punctuation and letters of any script" {
   name = each("PPh 4(2) – sewa", "café", "法人税")
   expect levies("name,from_year,percent\n{name},2020,22\n").in_force(name, 2020).percent == 22
 }
+
+test "a byte-order mark and spaces around the headings are ignored" {
+  rules = levies("\u{feff}name, from_year, percent \nbase, 2020, 22\n")
+  expect rules.in_force("base", 2020).percent == 22
+}

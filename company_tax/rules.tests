@@ -54,3 +54,18 @@ test "sen, a percentage with three places, and a name that looks like a number a
   )
   expect rules_with(:rates, column, cell, separator) is not none
 }
+
+test "a row with only one cell filled in is refused, and isn't skipped as blank" {
+  title = each(Title.all).name
+  full = csv.rows(samples.sample_table(title), ',')[1]
+  for at, cell in full {
+    if cell.is_empty() { continue }
+    row = ",".repeat(at) + cell + ",".repeat(full.size - at - 1)
+    expect samples.sample_rules_with([(title, row)]) fails BadTable { .. }
+  }
+}
+
+test "a life or a step of zero is refused" {
+  expect rules_with(:assets, "life_years", "0", ',') is none
+  expect rules_with(:rates, "round_down_to", "0", ',') is none
+}

@@ -287,3 +287,38 @@ test "exempt income is labeled as such, which the example doesn't show" with sce
     expect printed.stdout.lines().has("  Exempt income: Shares  -5.00  Art. 4(3)f")
   })
 }
+
+test "no amount in the books may be negative" with scenarios {
+  (field, path) = each(
+    (`"debit": `, "accounts[2].debit"),
+    (`"cost": `, "assets[0].cost"),
+    (`"depreciated": `, "assets[0].depreciated"),
+    (`"proceeds": `, "assets[2].disposal.proceeds"),
+    (`2018, "amount": `, "losses[0].amount"),
+    (`"pph_23", "amount": `, "prepayments[0].amount"),
+  )
+  with_tool(() => {
+    expect run_command("rules -", input: example.utf8_lossy().replace(field, "{field}-"))
+      == refused("the books: \"{path}\": must be at least 0")
+  })
+}
+
+test "a field that's left out of the books isn't guessed" with scenarios {
+  (field, path) = each(
+    (`"year": 2024,`, "year"),
+    (`"regime": "resident",`, "regime"),
+    (`"category": "revenue",`, "accounts[0].category"),
+    (`"class": "permanent_building",`, "assets[0].class"),
+    (`"method": "straight_line",`, "assets[0].method"),
+    (`"cost": 1000000001,`, "assets[1].cost"),
+    (`, "proceeds": 125000000`, "assets[2].disposal.proceeds"),
+    (`, "amount": 577000000`, "losses[1].amount"),
+    (`"kind": "pph_23",`, "prepayments[0].kind"),
+    (`, "amount": 40000000`, "prepayments[0].amount"),
+  )
+  with_tool(() => {
+    expect run_command("rules -", input: example.utf8_lossy().replace(field, ""))
+      == refused("the books: \"{path}\": is needed")
+    expect run_with(`"losses":[]`) == refused(`the books: "accounts": is needed`)
+  })
+}
