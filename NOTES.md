@@ -9,14 +9,19 @@ SPEC.md is a short brief, so these were decided without the owner. A tax special
 3. **Is overpaid tax carried into next year?** No. It's reported as overpaid, since Indonesia refunds it. Only assets and losses are carried.
 4. **Who applies the limit on credit for foreign tax (Article 24)?** The caller, who enters the amount that may be credited. The library only keeps it from being refunded.
 5. **Which year's rule applies?** For accounts, rates and prepayments, the tax year's. For a loss, that of the year it arose. For an asset, that of the calendar year it went into service.
-6. **Does `new_loss_kind` last beyond one year?** Yes, it's carried into next year's books like the regime. A company whose longer loss period has ended has to change it by hand.
+6. **Does `new_loss_kind` last beyond one year?** Yes, it's carried into next year's books like the regime. A company whose longer loss period has ended has to change it by hand, or its later losses get the longer period too. The alternative is to ask for it again each year.
+7. **Should an asset's earlier depreciation be checked against its rule?** It's taken on trust, since earlier returns may have rounded or claimed differently. So a four-year asset that's entered with `depreciated: 0` every year deducts 175% of its cost. The alternative is to refuse a figure that's too far from the rule's.
+8. **Should a book entry be refused if the register has nothing to replace it?** It's reversed anyway, as a sale of land needs. So if a disposal is left out of the register, its book gain goes untaxed. The alternative is a category of its own for land, and a refusal of the rest.
+9. **Should a table say which of its names are new?** It doesn't, so a later row that's spelled `Resident` or `residnet` starts a rule of its own, and the old `resident` row stays in force. The alternative is a list of names, or a column for a row's last year.
+10. **Is `750.000` in the books 750 rupiah?** Yes, even in quotes, since that's what JSON means by it and a ledger may export three places. A person who types it may mean 750 thousand. The alternative is to refuse it, as the tables do.
+11. **Does a gain on a disposal count as turnover for the relief?** Not in the sample tables, though other income does. Setting `is_turnover` for `book_disposal_result` would count the book gain.
 
 ## Rules that must always hold
 
 1. My accounting profit plus the listed adjustments is exactly my taxable income.
 2. My losses are used oldest first, never after they expire and never beyond the year's profit.
 3. No loss goes missing or counts twice: all of it is used, expired or carried into next year.
-4. An asset's tax depreciation, over all its years, never exceeds its cost.
+4. An asset's tax depreciation, over all its years, never exceeds its cost, if my books give the earlier years' figure truly (question 7).
 5. My tax is never negative or more than my taxable income, and no prepayment is credited twice.
 6. Nothing is guessed: if the tables have no rule for an entry, I get a refusal and not a figure.
 
@@ -33,7 +38,7 @@ SPEC.md is a short brief, so these were decided without the owner. A tax special
 - On a disposal, the proceeds less the tax value are taxed or deducted. If the class's disposals are taxed separately, neither happens.
 - Land, and assets that earn only separately taxed income, are left out of the register. Their book entries are still reversed.
 - These are refused: a repeated asset id, an asset that goes into service after the year, a new asset with earlier depreciation, and a disposal outside the year or before the asset's first month.
-- So are a loss from this year or later, and two losses of one year and kind. A loss that has already expired is accepted, and shown as expired.
+- So are a loss from this year or later, and two losses of one year and kind. A loss that has already expired is accepted, and shown as expired. It still needs a row for its year, and so does an asset that's fully depreciated.
 - `new_loss_kind` needs a row in force even in a year with a profit. So if the losses table has no `standard` row, the books have to name a kind.
 - What's unused of a loss at the end of its last year is shown as expired in that year, and isn't carried.
 - Next year's books keep this year's `first_month` and `regime`.

@@ -50,7 +50,7 @@ See [the example](example/books-2024.json). Amounts are rupiah with at most two 
 
 ## The tables
 
-Every row has a `name`, a `from_year` and a `basis`, which is the legal reference to show beside the result. A row holds from its year until a later row with the same name replaces it. Other columns are ignored. A file that's separated by semicolons has decimal commas. Numbers have no thousands marks, so an amount such as `1.000` or `1,000` is refused.
+The files are UTF-8. Every row has a `name`, a `from_year` and a `basis`, which is the legal reference to show beside the result. A row holds from its year until a later row with the same name replaces it. Other columns are ignored, but no two may have the same heading. A file that's separated by semicolons has decimal commas. Numbers have no thousands marks, so an amount such as `1.000` or `1,000` is refused.
 
 | File | Its other columns |
 |-|-|
@@ -75,7 +75,7 @@ The proofs begin with the books and the tables' rows as values, and end at the a
 
 ## What's checked at run time
 
-Amounts can't be negative, percentages are from 0 to 100, an asset's earlier depreciation is within its cost, and a row of accounts.csv can't contradict itself. JSON or CSV that breaks one of these is refused. Stet code that builds such a value panics.
+Amounts can't be negative, percentages are from 0 to 100, an asset's earlier depreciation is within its cost, a rule's name has no invisible characters, and a row of accounts.csv can't contradict itself. JSON or CSV that breaks one of these is refused. Stet code that builds such a value panics.
 
 ## What's only tested
 
