@@ -45,4 +45,4 @@ SPEC.md is a short brief, so these were decided without the owner. A tax special
 - Non-refundable credits are set against the tax before refundable ones, in the order listed. What's over is lost.
 - Turnover of zero or less gets the whole relief.
 - Tax years run from 1 to 9998, and a total can be up to about 92 quadrillion rupiah.
-- The report wraps a label of more than 72 characters, and its figures go on the first line.
+- The report wraps a label that's over 72 columns wide, and its figures go on the first line.

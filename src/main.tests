@@ -257,6 +257,12 @@ test "a report has all of any name, and no line grows with it" (
   expect printed.count("§") == report_with_names(figures, "§").count("§") * name.count("§")
 }
 
+test "a label is wrapped by its width on the screen" {
+  accounts = [Account { name: "😀日§".repeat(21), category: "donations", debit: 1 }]
+  result = assessed_by_the_library(Books { year: 2024, regime: "resident", accounts })
+  expect render(result, :report).lines()[2] == "Accounting profit".pad_end(78) + "-1.00"
+}
+
 test "a long label is wrapped, and keeps its figure even if it's blank" {
   name = "Gifts to the village festival, the school's sports day and the harbor regatta"
   accounts = [Account { name, category: "donations", debit: 5 }]

@@ -3,7 +3,7 @@ import company_tax { Adjustment, Assessment, Rupiah }
 import unicode
 import unicode/wrapping
 
-// Every line is padded to the longest label, so a label with more characters than this is wrapped.
+// Every line is padded to the widest label, so a label that's wider than this is wrapped.
 const label_width = 72
 
 pub fn render(assessment: Assessment) -> Text {
@@ -111,7 +111,7 @@ fn schedule(headings: List<Text>, rows: List<List<Text>>) -> Text {
 fn lay_out(take rows: List<List<Text>>, alignments: [unicode.Align]) -> Text {
   var lines = List<List<Text>>()
   for row in take rows {
-    if row.first() is some(label) and label.char_count() > label_width {
+    if row.first() is some(label) and width_of(label) > label_width {
       indent = if label.starts_with("  ") { "  " } else { "" }
       for at, piece in wrap(label) {
         lines.push(if at == 0 { ["{indent}{piece}"] + row[1..] } else { ["    {piece}"] })
@@ -124,14 +124,28 @@ fn lay_out(take rows: List<List<Text>>, alignments: [unicode.Align]) -> Text {
   unicode.format_table(lines, alignments)
 }
 
-// Breaks a label at its spaces, and inside any word that's too long. There's at least one piece.
+// Breaks a label at its spaces, and inside any word that's too wide. There's at least one piece.
 fn wrap(label: Str) -> List<Text> {
   var pieces = List<Text>()
-  for line in wrapping.at_spaces(label, F64(label_width), word => F64(word.char_count())) {
-    for chars in line.char_list().chunks(label_width) {
-      pieces.push(chars.map(char => "{char}").join(""))
+  for line in wrapping.at_spaces(label, F64(label_width), word => F64(width_of(word))) {
+    var piece = "", width = 0
+    for char in line.chars {
+      if width + char_width(char) > label_width {
+        pieces.push(replace(edit piece, ""))
+        width = 0
+      }
+
+      piece.push_char(char)
+      width += char_width(char)
     }
+
+    pieces.push(piece)
   }
 
   if pieces.is_empty() { [""] } else { pieces }
 }
+
+fn width_of(text: Str) -> Int { text.char_list().sum(char_width) }
+
+// In screen columns. It's at least one, since a control character is printed as U+FFFD.
+fn char_width(char: Char) -> Int { max(unicode.char_width(char), 1) }
