@@ -4,17 +4,10 @@
 
 SPEC.md is a short brief, so these were decided without the owner. A tax specialist should confirm them.
 
-1. **Is "taxable income" before or after losses and rounding?** After. Losses used, a new loss and the rounding down to thousands are all listed as adjustments, so the reconciliation ends at the very amount that the rate is applied to. The subtotal before them is called the fiscal profit.
-2. **Does "oldest first" hold when a younger loss expires sooner?** Yes, as the spec says, even if the younger one then expires unused. Among losses of one year, the one that expires first goes first.
-3. **Is overpaid tax carried into next year?** No. It's reported as overpaid, since Indonesia refunds it. Only assets and losses are carried.
-4. **Who applies the limit on credit for foreign tax (Article 24)?** The caller, who enters the amount that may be credited. The library only keeps it from being refunded.
-5. **Which year's rule applies?** For accounts, rates and prepayments, the tax year's. For a loss, that of the year it arose. For an asset, that of the calendar year it went into service.
-6. **Does `new_loss_kind` last beyond one year?** Yes, it's carried into next year's books like the regime. A company whose longer loss period has ended has to change it by hand, or its later losses get the longer period too. The alternative is to ask for it again each year.
 7. **Should an asset's earlier depreciation be checked against its rule?** It's taken on trust, since earlier returns may have rounded or claimed differently. So a four-year asset that's entered with `depreciated: 0` every year deducts 175% of its cost. The alternative is to refuse a figure that's too far from the rule's.
 8. **Should a book entry be refused if the register has nothing to replace it?** It's reversed anyway, as a sale of land needs. So if a disposal is left out of the register, its book gain goes untaxed. The alternative is a category of its own for land, and a refusal of the rest.
 9. **Should a table say which of its names are new?** It doesn't, so a later row that's spelled `Resident` or `residnet` starts a rule of its own, and the old `resident` row stays in force. The alternative is a list of names, or a column for a row's last year.
 10. **Is `750.000` in the books 750 rupiah?** Yes, even in quotes, since that's what JSON means by it and a ledger may export three places. A person who types it may mean 750 thousand. The alternative is to refuse it, as the tables do.
-11. **Does a gain on a disposal count as turnover for the relief?** Not in the sample tables, though other income does. Setting `is_turnover` for `book_disposal_result` would count the book gain.
 
 ## Rules that must always hold
 
@@ -27,6 +20,8 @@ SPEC.md is a short brief, so these were decided without the owner. A tax special
 
 ## Other rules
 
+- Taxable income comes after losses and rounding. Losses used, a new loss and the rounding down are all listed as adjustments, and the subtotal before them is the fiscal profit.
+- Accounts, rates and prepayments take the tax year's rule, a loss that of the year it arose, and an asset that of the calendar year it went into service.
 - Percentages, depreciation and each step of the relief are rounded to the nearest sen, with a half going away from zero. The tax is then rounded down to whole rupiah.
 - An account's adjustment reverses its balance, whichever side it's on, so releasing a disallowed provision isn't taxed. Adjustments of zero aren't listed.
 - Lines of the trial balance may repeat a name, and just add up. It needn't balance.
@@ -40,9 +35,12 @@ SPEC.md is a short brief, so these were decided without the owner. A tax special
 - These are refused: a repeated asset id, an asset that goes into service after the year, a new asset with earlier depreciation, and a disposal outside the year or before the asset's first month.
 - So are a loss from this year or later, and two losses of one year and kind. A loss that has already expired is accepted, and shown as expired. It still needs a row for its year, and so does an asset that's fully depreciated.
 - `new_loss_kind` needs a row in force even in a year with a profit. So if the losses table has no `standard` row, the books have to name a kind.
+- The oldest loss goes first even if a younger one then expires unused. Among losses of one year, the one that expires first goes first.
 - What's unused of a loss at the end of its last year is shown as expired in that year, and isn't carried.
-- Next year's books keep this year's `first_month` and `regime`.
+- Next year's books keep this year's `first_month`, `regime` and `new_loss_kind`. A company whose longer loss period has ended has to change the kind by hand, so the report's list of losses shows each one's kind.
+- Only assets and losses are carried into next year. Overpaid tax is reported, since Indonesia refunds it.
+- The caller applies the limit on credit for foreign tax (Article 24), and enters the amount that may be credited. The library only keeps it from being refunded.
 - Non-refundable credits are set against the tax before refundable ones, in the order listed. What's over is lost.
-- Turnover of zero or less gets the whole relief.
+- Turnover of zero or less gets the whole relief. In the sample tables, a gain on a disposal isn't turnover, though other income is.
 - Tax years run from 1 to 9998, and a total can be up to about 92 quadrillion rupiah.
 - The report wraps a label that's over 72 columns wide, and its figures go on the first line.
