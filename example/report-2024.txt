@@ -28,6 +28,6 @@ Warehouse          2,000,000,000.00  400,000,000.00  100,000,000.00  1,500,000,0
 Press              1,000,000,001.00            0.00  187,500,000.19    812,500,000.81
 Van (disposed of)    240,000,000.00   90,000,000.00   15,000,000.00    135,000,000.00
 
-Loss                               Amount            Used         Expired  Carried
-2018, usable through 2023  200,000,000.00            0.00  200,000,000.00     0.00
-2020, usable through 2025  577,000,000.00  577,000,000.00            0.00     0.00
+Loss                                         Amount            Used         Expired  Carried
+2018, standard, usable through 2023  200,000,000.00            0.00  200,000,000.00     0.00
+2020, standard, usable through 2025  577,000,000.00  577,000,000.00            0.00     0.00

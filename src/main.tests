@@ -45,9 +45,20 @@ test "a report of a loss and an overpayment" with scenarios {
       Tax due                 0.00
       Overpaid               30.00
 
-      Loss                       Amount  Used  Expired  Carried
-      2024, usable through 2029  500.00  0.00     0.00   500.00
+      Loss                                 Amount  Used  Expired  Carried
+      2024, standard, usable through 2029  500.00  0.00     0.00   500.00
 
+      """
+  })
+}
+
+test "the list of losses shows when a longer period has carried on" with scenarios {
+  with_tool(() => {
+    accounts = `"accounts":[{"name":"Wages","category":"deductible_expense","debit":100000000}]`
+    losses = `"new_loss_kind":"extended","losses":[{"year":2022,"amount":50000000}]`
+    expect run_with("{accounts},{losses}").stdout.lines().last_items(2).join("\n") == """
+      2022, standard, usable through 2027   50,000,000.00  0.00     0.00   50,000,000.00
+      2024, extended, usable through 2034  100,000,000.00  0.00     0.00  100,000,000.00
       """
   })
 }
@@ -224,7 +235,8 @@ test "a report adds up as it's printed, and has the library's figures" (figures:
   expect amounts_beside("Van", printed)
     == [van.asset.cost, van.asset.depreciated, van.depreciation, van.value_left]
   for entry in result.losses {
-    expect amounts_beside("{entry.loss.year}, usable through {entry.last_year}", printed)
+    label = "{entry.loss.year}, {entry.loss.kind}, usable through {entry.last_year}"
+    expect amounts_beside(label, printed)
       == [entry.loss.amount, entry.used, entry.expired, entry.carried]
   }
 }
@@ -242,6 +254,7 @@ fn report_with_names(figures: Figures, name: Str) -> Text {
   var result = assessed_by_the_library(figures.books())
   for edit line in result.adjustments { line.subject = name }
   result.assets[0].asset.id = name
+  result.losses[0].loss.kind = name
   result.settlement.credits[0].prepayment.kind = name
   render(result, :report)
 }

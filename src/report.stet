@@ -89,7 +89,7 @@ fn asset_schedule(assessment: Assessment) -> Text {
 fn loss_schedule(assessment: Assessment) -> Text {
   rows = assessment.losses.map(entry => {
     amounts = [entry.loss.amount, entry.used, entry.expired, entry.carried]
-    schedule_row("{entry.loss.year}, usable through {entry.last_year}", amounts)
+    schedule_row("{entry.loss.year}, {entry.loss.kind}, usable through {entry.last_year}", amounts)
   })
 
   schedule(["Loss", "Amount", "Used", "Expired", "Carried"], rows)
