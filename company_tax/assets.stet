@@ -19,10 +19,11 @@ pub data Asset {
   // The tax depreciation of all earlier years. It has no default, since an old asset that was taken
   // for a new one would be depreciated twice.
   depreciated: Amount,
+  is_depreciated_confirmed: Bool = false,  // Earlier returns claimed that, whatever the rule gives.
   disposal: Disposal? = none,
 } where depreciated <= cost, "is depreciated by more than its cost"
 
-pub Asset is Json
+pub Asset is Json { omits_defaults = true }
 
 pub type LifeYears = Int where 1 <= it <= 9999
 

@@ -341,3 +341,33 @@ test "a field that's left out of the books isn't guessed" with scenarios {
     expect run_with(`"losses":[]`) == refused(`the books: "accounts": is needed`)
   })
 }
+
+const sales = `{"name":"Sales","category":"revenue","credit":1000000000}`
+
+// A register with one van, which is depreciated by 200,000,000 a year.
+fn van_register(in_service: Str, fields: Str) -> Text {
+  van = `"id":"Van","class":"group_1","method":"straight_line","cost":800000000`
+  `"assets":[{` + van + `,"in_service":"` + in_service + `",` + fields + "}]"
+}
+
+test "a confirmed asset is marked in the report and in next year's books" with scenarios {
+  with_tool(() => {
+    van = van_register("2022-01", `"depreciated":100000000,"is_depreciated_confirmed":true`)
+    write_file("books.json", `{"year":2024,"regime":"resident","accounts":[` + "{sales}],{van}}")
+    label = "Van (earlier years confirmed)"
+    expect amounts_beside(label, run_command("rules books.json").stdout)
+      == [800_000_000, 100_000_000, 200_000_000, 500_000_000]
+
+    next_year = run_command("rules books.json --print next-year").stdout
+    expect amounts_beside(label, run_command("rules -", input: next_year).stdout)
+      == [800_000_000, 300_000_000, 500_000_000, 0]
+  })
+}
+
+test "an asset that isn't confirmed has no mark in any output" with scenarios {
+  output = each("report", "json", "next-year")
+  with_tool(() => {
+    printed = run_command("rules books.json --print {output}").stdout
+    expect printed.contains("Warehouse") and not printed.contains("confirmed")
+  })
+}

@@ -1,5 +1,5 @@
 // Lays an assessment out for a person to read.
-import company_tax { Adjustment, Assessment, Rupiah }
+import company_tax { Adjustment, Assessment, Asset, Rupiah }
 import unicode
 import unicode/wrapping
 
@@ -79,11 +79,16 @@ fn payment(assessment: Assessment) -> List<List<Text>> {
 fn asset_schedule(assessment: Assessment) -> Text {
   rows = assessment.assets.map(entry => {
     amounts = [entry.asset.cost, entry.asset.depreciated, entry.depreciation, entry.value_left]
-    remark = if entry.asset.disposal is none { "" } else { " (disposed of)" }
-    schedule_row("{entry.asset.id}{remark}", amounts)
+    schedule_row(asset_label(entry.asset), amounts)
   })
 
   schedule(["Asset", "Cost", "Earlier years", "This year", "Tax value left"], rows)
+}
+
+fn asset_label(asset: Asset) -> Text {
+  confirmed = if asset.is_depreciated_confirmed { " (earlier years confirmed)" } else { "" }
+  disposed = if asset.disposal is none { "" } else { " (disposed of)" }
+  "{asset.id}{confirmed}{disposed}"
 }
 
 fn loss_schedule(assessment: Assessment) -> Text {
