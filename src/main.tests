@@ -371,3 +371,28 @@ test "an asset that isn't confirmed has no mark in any output" with scenarios {
     expect printed.contains("Warehouse") and not printed.contains("confirmed")
   })
 }
+
+test "a van in its last year can't deduct its whole cost" with scenarios {
+  depreciated = each("0", "599998999.99", "600001000.01")
+  with_tool(() => {
+    van = van_register("2021-01", `"depreciated":` + depreciated)
+    expect run_with(`"accounts":[` + "{sales}],{van}") == refused(
+      `asset "Van" has earlier depreciation that's more than 1,000 rupiah from its scheduled `
+        + "figure of 600,000,000.00. Correct it, or set is_depreciated_confirmed"
+    )
+  })
+}
+
+test "earlier depreciation within 1,000 rupiah of the schedule is used as given" with scenarios {
+  (depreciated, deducted, tax) = each(
+    (600_000_000, 200_000_000, 88_000_000),
+    (599_999_000, 200_001_000, 87_999_890),
+    (600_001_000, 199_999_000, 88_000_110),
+  )
+  with_tool(() => {
+    van = van_register("2021-01", `"depreciated":` + "{depreciated}")
+    printed = run_with(`"accounts":[` + "{sales}],{van}").stdout
+    expect amounts_beside("  Tax depreciation: Van", printed) == [Rupiah(-deducted)]
+    expect amounts_beside("Tax due", printed) == [Rupiah(tax)]
+  })
+}
