@@ -71,6 +71,16 @@ pub fn Books.assess(self, rules: Rules) -> Assessment
     result.assets.all(entry => assets.follows_its_own_rule(entry, rules.assets, start))
   }
 
+  // No asset is assessed from earlier depreciation that's far from its schedule, unless it's
+  // confirmed.
+  claim if succeeds {
+    @assets.all(
+      asset => asset.is_depreciated_confirmed
+        or (rules.assets.find(asset.class, asset.in_service.year) is some(rule)
+          and assets.is_near_schedule(asset, rule, book_year_start(@year, @first_month)))
+    )
+  }
+
   claim if succeeds { deducts_what_the_schedules_show(result) }
   claim if succeeds { result.year == @year and carries_what_is_left(result, self) }
 

@@ -152,15 +152,39 @@ spec fn follows_rule(year: AssetYear, rule: AssetRule, start: YearMonth) -> Bool
 }
 
 spec fn depreciation_of(asset: Asset, rule: AssetRule, start: YearMonth) -> Rupiah {
-  // Months are numbered from 0, which is the tax year's first. It's held from `first` until `end`.
   first = start.months_until(asset.in_service)
   end = if asset.disposal is some(sale) { start.months_until(sale.month) } else { 12 }
-  value = asset.cost - asset.depreciated
+  depreciation_from(asset.cost - asset.depreciated, asset.cost, asset.method, rule, first, end)
+}
+
+// Months are numbered from 0, which is the year's first. The asset is held from `first` until
+// `end`.
+spec fn depreciation_from(
+  value: Rupiah,
+  cost: Amount,
+  method: Method,
+  rule: AssetRule,
+  first: Int,
+  end: Int,
+) -> Rupiah {
   if first + rule.life_years * 12 <= end { return value }
 
-  base = if asset.method is :straight_line { asset.cost } else { value }
-  percent = percent_for(asset.method, rule) else return 0
+  base = if method is :straight_line { cost } else { value }
+  percent = percent_for(method, rule) else return 0
   min(value, yearly_share(base, percent, end - max(first, 0)))
+}
+
+// What's carried into a book year that begins when the asset is `age` months old, if it was
+// assessed in every book year from its first.
+spec fn scheduled_at(age: Int, cost: Amount, method: Method, rule: AssetRule) -> Rupiah {
+  if age <= 0 { return 0 }
+  earlier = scheduled_at(age - 12, cost, method, rule)
+  earlier + depreciation_from(cost - earlier, cost, method, rule, 12 - age, 12)
+}
+
+pub spec fn is_near_schedule(asset: Asset, rule: AssetRule, start: YearMonth) -> Bool {
+  scheduled = scheduled_at(asset.in_service.months_until(start), asset.cost, asset.method, rule)
+  -1_000 <= asset.depreciated - scheduled <= 1_000
 }
 
 spec fn yearly_share(base: Rupiah, percent: Percent, months: Int) -> Rupiah {
