@@ -4,7 +4,6 @@
 
 SPEC.md is a short brief, so these were decided without the owner. A tax specialist should confirm them.
 
-7. **Should an asset's earlier depreciation be checked against its rule?** It's taken on trust, since earlier returns may have rounded or claimed differently. So a four-year asset that's entered with `depreciated: 0` every year deducts 175% of its cost. The alternative is to refuse a figure that's too far from the rule's.
 8. **Should a book entry be refused if the register has nothing to replace it?** It's reversed anyway, as a sale of land needs. So if a disposal is left out of the register, its book gain goes untaxed. The alternative is a category of its own for land, and a refusal of the rest.
 9. **Should a table say which of its names are new?** It doesn't, so a later row that's spelled `Resident` or `residnet` starts a rule of its own, and the old `resident` row stays in force. The alternative is a list of names, or a column for a row's last year.
 10. **Is `750.000` in the books 750 rupiah?** Yes, even in quotes, since that's what JSON means by it and a ledger may export three places. A person who types it may mean 750 thousand. The alternative is to refuse it, as the tables do.
@@ -14,9 +13,11 @@ SPEC.md is a short brief, so these were decided without the owner. A tax special
 1. My accounting profit plus the listed adjustments is exactly my taxable income.
 2. My losses are used oldest first, never after they expire and never beyond the year's profit.
 3. No loss goes missing or counts twice: all of it is used, expired or carried into next year.
-4. An asset's tax depreciation, over all its years, never exceeds its cost, if my books give the earlier years' figure truly (question 7).
+4. An asset's tax depreciation, over all its years, never exceeds its cost, if my books give the earlier years' figure truly.
 5. My tax is never negative or more than my taxable income, and no prepayment is credited twice.
 6. Nothing is guessed: if the tables have no rule for an entry, I get a refusal and not a figure.
+7. No asset is assessed from earlier depreciation that's more than 1,000 rupiah from its scheduled figure, unless I've confirmed it.
+8. Under the same tables, next year's books are never refused for a figure that this year carried.
 
 ## Other rules
 
@@ -30,6 +31,8 @@ SPEC.md is a short brief, so these were decided without the owner. A tax special
 - A book year that starts from January to July is named for the year it starts in, and any other for the year it ends in. Every year has twelve months.
 - Depreciation counts the month an asset goes into service, and not the month of its disposal.
 - Under either method, whatever value is left is written off in the year that the useful life ends, even if earlier years claimed too little. An asset that still has value after that year is refused.
+- An asset's schedule is checked after its other faults. So a new asset with earlier depreciation, or an old one with value left after its life, is refused for that, however small the amount and even if it's confirmed.
+- `is_depreciated_confirmed` stays until it's taken out by hand. The JSON that's printed has it only where it's true.
 - On a disposal, the proceeds less the tax value are taxed or deducted. If the class's disposals are taxed separately, neither happens.
 - Land, and assets that earn only separately taxed income, are left out of the register. Their book entries are still reversed.
 - These are refused: a repeated asset id, an asset that goes into service after the year, a new asset with earlier depreciation, and a disposal outside the year or before the asset's first month.

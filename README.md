@@ -43,10 +43,12 @@ See [the example](example/books-2024.json). Amounts are rupiah with at most two 
 | `year`, `first_month` | The tax year, and the month in which its twelve months begin (1 if left out) |
 | `regime` | A name in rates.csv |
 | `accounts` | `name`, `category` (a name in accounts.csv), and `debit` or `credit` |
-| `assets` | `id`, `class` (a name in assets.csv), `method` (`straight_line` or `declining_balance`), `in_service` (a month), `cost`, `depreciated` (the tax depreciation of earlier years), and, if it's sold or scrapped this year, `disposal` with `month` and `proceeds` |
+| `assets` | `id`, `class` (a name in assets.csv), `method` (`straight_line` or `declining_balance`), `in_service` (a month), `cost`, `depreciated` (the tax depreciation of earlier years), `is_depreciated_confirmed` (false if left out), and, if it's sold or scrapped this year, `disposal` with `month` and `proceeds` |
 | `losses` | `year`, the unused `amount`, and `kind` (a name in losses.csv, `standard` if left out) |
 | `new_loss_kind` | The kind of this year's loss, if there is one. It's a name in losses.csv even in a year with a profit (`standard` if left out) |
 | `prepayments` | `kind` (a name in prepayments.csv) and `amount` |
+
+An asset's *scheduled figure* is the `depreciated` that would have been carried into this year, had it been assessed in each book year from its first, with these tables and this `first_month`. An asset that's more than 1,000 rupiah from that is refused, and the refusal gives the figure. If earlier returns really claimed differently, set `is_depreciated_confirmed`, which lifts this check and no other. The mark is carried into next year, and the report shows it. An accepted asset is depreciated from the figure given.
 
 ## The tables
 
@@ -68,7 +70,7 @@ The proofs begin with the books and the tables' rows as values, and end at the a
 - **Refusals.** Books are refused if any entry has no rule, if the year is out of range, or if an asset or a loss breaks a rule in NOTES.md. The only other refusal is for a total that doesn't fit, which can't happen while the debits, credits, costs, proceeds and prepayments add up to 40 quadrillion rupiah or less. The library's own arithmetic never overflows.
 - **The reconciliation.** Accounting profit plus the listed adjustments is exactly the taxable income. The profit and the turnover are the totals of their accounts, and each account has just the adjustment that its rule gives. The lines for losses, depreciation and disposals add up to the totals of their schedules. A new loss is the negative fiscal profit, and the rounding goes down to the next multiple of the rule's step.
 - **Losses** are used oldest first, never after the period that their rule gives, and never beyond the fiscal profit. Up to that profit, all that can be used is used. Each loss is wholly used, expired or carried into next year.
-- **Assets.** The year's depreciation, and the gain or loss on a disposal, are what the rule gives, to the sen. Earlier depreciation plus this year's never exceeds the cost, and a loss on a disposal is no more than the value that's left. The earlier depreciation is taken from the books on trust, so the limit holds over an asset's life only if each year starts from the balances that the last one carried.
+- **Assets.** The year's depreciation, and the gain or loss on a disposal, are what the rule gives, to the sen. Earlier depreciation plus this year's never exceeds the cost, and a loss on a disposal is no more than the value that's left. Unless it's confirmed, the earlier depreciation is within 1,000 rupiah of the scheduled figure. It's used as given, so the limit holds exactly over an asset's life only if each year starts from the balances that the last one carried.
 - **The tax** is the rule's rate less its relief, rounded as NOTES.md says, and is between zero and the taxable income.
 - **Prepayments** are each credited once, as their row says. A non-refundable one loses only what's over the tax that's left. What's due or overpaid is the tax less the credits, and an overpayment is no more than the refundable prepayments.
 - **Next year's books** keep the first month, the regime and the kind of new loss. They have each asset that wasn't disposed of, changed only by this year's depreciation, what's left of each unexpired loss, and no accounts or prepayments. Under the same tables, and through the year 9998, they pass every check for a refusal but the one on size.

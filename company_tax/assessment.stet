@@ -3,7 +3,7 @@ import json { Json }
 import time { Month, Year, YearMonth }
 import ./accounts { Account }
 import ./adjustment { Adjustment }
-import ./assets { Asset, AssetYear, BadAsset }
+import ./assets { Asset, AssetYear, BadAsset, OffSchedule }
 import ./losses { BadLoss, Loss, LossYear }
 import ./money { Amount, Rupiah, TooLarge }
 import ./prepayments { Prepayment, Settlement }
@@ -49,7 +49,7 @@ pub data Assessment {
 pub Assessment is Json
 
 pub fn Books.assess(self, rules: Rules) -> Assessment
-    fails NoRule | BadAsset | BadLoss | TooLarge | YearOutOfRange {
+    fails NoRule | BadAsset | OffSchedule | BadLoss | TooLarge | YearOutOfRange {
   // Nothing is guessed, and books that make sense are only refused for their size.
   claim if succeeds { can_be_assessed(self, rules) }
   claim if can_be_assessed(self, rules) { succeeds or fails TooLarge }

@@ -218,3 +218,18 @@ test "a refusal names the asset or the loss that's at fault" {
     fault: :not_earlier,
   }
 }
+
+test "an asset's schedule follows the company's book years" {
+  press = Asset {
+    id: "press",
+    class: "group_1",
+    method: :declining_balance,
+    in_service: YearMonth { year: 2023, month: 1 },
+    cost: 800_000_000,
+    depreciated: 450_000_000,
+  }
+
+  books = Books { ..books_of(2024, []), assets: [truck(2024, 7), press] }
+  expect assess(Books { ..books, first_month: 4 }).assets[1].depreciation == 175_000_000
+  expect assess(books) fails OffSchedule { id: "press", scheduled } and scheduled == 400_000_000
+}

@@ -64,6 +64,20 @@ BadAsset is Shown {
   fn text(self) -> Text { "asset \"{@id}\" {@fault.message}" }
 }
 
+// How far earlier depreciation may be from its scheduled figure, since returns round differently.
+const tolerance = Rupiah(1_000)
+
+// An asset's earlier depreciation isn't confirmed, and is too far from what its rule gives.
+pub data OffSchedule { id: Text, scheduled: Amount }
+
+OffSchedule is Shown {
+  fn text(self) -> Text {
+    limit = tolerance.text().without_trailing_zeros().with_commas()
+    "asset \"{@id}\" has earlier depreciation that's more than {limit} rupiah from its scheduled "
+      + "figure of {@scheduled.text().with_commas()}. Correct it, or set is_depreciated_confirmed"
+  }
+}
+
 // Depreciates each asset for the twelve months that begin with `start`.
 pub fn depreciate_all(
   assets: [Asset],
@@ -94,7 +108,11 @@ pub fn depreciate_all(
     ids.add(asset.id)
 
     rule = rules.in_force(asset.class, asset.in_service.year)
-    years.push(depreciate(asset, rule, start) catch fault { fail BadAsset { id: asset.id, fault } })
+    year = depreciate(asset, rule, start) catch AssetFault(fault) {
+      fail BadAsset { id: asset.id, fault }
+    }
+
+    years.push(year)
   }
 
   years
@@ -123,6 +141,7 @@ spec fn is_valid(asset: Asset, rule: AssetRule, start: YearMonth) -> Bool {
     and (if first >= 0 { asset.depreciated == 0 })
     and (if first + rule.life_years * 12 <= 0 { asset.depreciated == asset.cost })
     and (if asset.disposal is some(sale) { max(first, 0) <= start.months_until(sale.month) < 12 })
+    and (asset.is_depreciated_confirmed or is_near_schedule(asset, rule, start))
 }
 
 // The cost is split between earlier depreciation, this year's and the value that's left, none of
@@ -177,6 +196,8 @@ spec fn depreciation_from(
 // What's carried into a book year that begins when the asset is `age` months old, if it was
 // assessed in every book year from its first.
 spec fn scheduled_at(age: Int, cost: Amount, method: Method, rule: AssetRule) -> Rupiah {
+  claim result <= cost
+
   if age <= 0 { return 0 }
   earlier = scheduled_at(age - 12, cost, method, rule)
   earlier + depreciation_from(cost - earlier, cost, method, rule, 12 - age, 12)
@@ -199,7 +220,8 @@ spec fn percent_for(method: Method, rule: AssetRule) -> Percent? {
   }
 }
 
-fn depreciate(asset: Asset, rule: AssetRule, start: YearMonth) -> AssetYear fails AssetFault {
+fn depreciate(asset: Asset, rule: AssetRule, start: YearMonth) -> AssetYear
+    fails AssetFault | OffSchedule {
   claim if succeeds { result.asset == asset and stays_within_cost(result) }
   claim if succeeds { follows_rule(result, rule, start) }
   claim succeeds == is_valid(asset, rule, start)
@@ -214,16 +236,14 @@ fn depreciate(asset: Asset, rule: AssetRule, start: YearMonth) -> AssetYear fail
   if opening_age <= 0 and asset.depreciated > 0 { fail :depreciated_too_early }
   if opening_age >= life and opening_value > 0 { fail :outlived }
 
-  (base, rate) = match asset.method {
-    :straight_line => (asset.cost, rule.straight_line_percent)
-    :declining_balance => (opening_value, rule.declining_balance_percent)
+  depreciation = asset.depreciation_between(opening_age, closing_age, opening_value, rule)
+  if not asset.is_depreciated_confirmed {
+    scheduled = asset.scheduled_figure(opening_age, rule)
+    if not (-tolerance <= asset.depreciated - scheduled <= tolerance) {
+      fail OffSchedule { id: asset.id, scheduled }
+    }
   }
 
-  yearly_percent = rate else fail :method_not_allowed
-  scheduled = for_months(base, yearly_percent, closing_age - max(opening_age, 0))
-
-  // Whatever is left is written off in the year that the useful life ends.
-  depreciation = if closing_age >= life { opening_value } else { min(scheduled, opening_value) }
   value_left = opening_value - depreciation
   taxed_gain = if asset.disposal is some(disposal) and not rule.is_disposal_taxed_separately {
     disposal.proceeds - value_left
@@ -232,6 +252,49 @@ fn depreciate(asset: Asset, rule: AssetRule, start: YearMonth) -> AssetYear fail
   }
 
   AssetYear { asset, depreciation, value_left, taxed_gain, basis: rule.basis }
+}
+
+// Returns the depreciation of one book year, which it begins and ends at these ages.
+fn Asset.depreciation_between(
+  self,
+  opening_age: Int,
+  closing_age: Int,
+  opening_value: Amount,
+  rule: AssetRule,
+) -> Amount fails AssetFault {
+  require max(opening_age, 0) <= closing_age <= opening_age + 12
+
+  (base, rate) = match @method {
+    :straight_line => (@cost, rule.straight_line_percent)
+    :declining_balance => (opening_value, rule.declining_balance_percent)
+  }
+
+  yearly_percent = rate else fail :method_not_allowed
+
+  // Whatever is left is written off in the year that the useful life ends.
+  if closing_age >= rule.life_years * 12 { return opening_value }
+  min(for_months(base, yearly_percent, closing_age - max(opening_age, 0)), opening_value)
+}
+
+// Returns the depreciation of all the book years before the one that it begins at this age.
+fn Asset.scheduled_figure(self, opening_age: Int, rule: AssetRule) -> Amount fails AssetFault {
+  claim if succeeds { result == scheduled_at(opening_age, @cost, @method, rule) }
+  claim if percent_for(@method, rule) is not none { succeeds }
+
+  if opening_age <= 0 { return 0 }
+  if opening_age >= rule.life_years * 12 { return @cost }
+
+  // It began its first book year at an age from -11 to 0.
+  var age = (opening_age - 1) % 12 - 11, value: Amount = @cost
+  while age < opening_age {
+    invariant age <= opening_age and (opening_age - age) % 12 == 0
+    invariant @cost - value == scheduled_at(age, @cost, @method, rule)
+
+    value -= @depreciation_between(age, age + 12, value, rule)
+    age += 12
+  }
+
+  @cost - value
 }
 
 // Returns its age in months when the year ends, or when the month of its disposal begins.
@@ -294,6 +357,74 @@ pub proof fn carried_register_is_valid(
   claim is_valid_register(years.filter_map(year => year.carried_forward()), rules, next_start)
 
   carried_ids_are_distinct(years)
+  prove every year in years {
+    if year.carried_forward() is some(next) {
+      rules.find(next.class, next.in_service.year) is some(rule)
+        and is_valid(next, rule, next_start)
+    }
+  } by {
+    if rules.find(year.asset.class, year.asset.in_service.year) is some(rule) {
+      carried_asset_is_valid(year, rule, start, next_start)
+    }
+  }
+}
+
+proof fn carried_asset_is_valid(
+  year: AssetYear,
+  rule: AssetRule,
+  start: YearMonth,
+  next_start: YearMonth,
+) {
+  require is_valid(year.asset, rule, start), follows_rule(year, rule, start)
+  require start.months_until(next_start) == 12
+  claim if year.carried_forward() is some(next) { is_valid(next, rule, next_start) }
+
+  asset = year.asset
+  age = asset.in_service.months_until(start)
+  given = asset.cost - asset.depreciated
+  scheduled = asset.cost - scheduled_at(age, asset.cost, asset.method, rule)
+  prove asset.in_service.months_until(next_start) == age + 12
+  a_year_never_widens_a_gap(
+    min(given, scheduled),
+    max(given, scheduled),
+    asset.cost,
+    asset.method,
+    rule,
+    -age,
+  )
+}
+
+// Two values of one asset are no further apart after a year, even by a sen of rounding. That's why
+// a figure that's within the tolerance stays within it.
+proof fn a_year_never_widens_a_gap(
+  low: Rupiah,
+  high: Rupiah,
+  cost: Amount,
+  method: Method,
+  rule: AssetRule,
+  first: Int,
+) {
+  require 0 <= low <= high, first < 12
+  claim 0
+    <= depreciation_from(high, cost, method, rule, first, 12)
+      - depreciation_from(low, cost, method, rule, first, 12)
+    <= high - low
+
+  if percent_for(method, rule) is some(percent) {
+    months = 12 - max(first, 0)
+    shares_are_no_further_apart(low, high, percent, months)
+  }
+}
+
+proof fn shares_are_no_further_apart(low: Rupiah, high: Rupiah, percent: Percent, months: Int) {
+  require 0 <= low <= high, 0 <= months <= 12
+  claim 0 <= yearly_share(high, percent, months) - yearly_share(low, percent, months) <= high - low
+
+  rate = percent.units * months
+  prove 0 <= rate <= 12 * 1_000_000
+  mul_nonnegative(low.units, rate)
+  mul_monotonic(low.units, high.units, rate)
+  mul_monotonic(rate, 12 * 1_000_000, high.units - low.units)
 }
 
 proof fn carried_ids_are_distinct(years: [AssetYear]) {

@@ -49,6 +49,7 @@ pub type BadTable = rule_table.BadTable
 pub type NoRule = rule_table.NoRule
 pub type BadAsset = assets.BadAsset
 pub type AssetFault = assets.AssetFault
+pub type OffSchedule = assets.OffSchedule
 pub type BadLoss = losses.BadLoss
 pub type LossFault = losses.LossFault
 pub type TooLarge = money.TooLarge

@@ -150,6 +150,7 @@ fn Figures.books(self) -> Books {
     in_service: time.YearMonth { year: 2022, month: 3 },
     cost: sen(@van_cost),
     depreciated: sen(@van_cost / 3),
+    is_depreciated_confirmed: true,
     disposal: @van_proceeds.map(proceeds => Disposal { month, proceeds: sen(proceeds) }),
   }
 
