@@ -34,7 +34,7 @@ SPEC.md is a short brief, so these were decided without the owner. A tax special
 - An asset's schedule is checked after its other faults. So a new asset with earlier depreciation, or an old one with value left after its life, is refused for that, however small the amount and even if it's confirmed.
 - `is_depreciated_confirmed` stays until it's taken out by hand. The JSON that's printed has it only where it's true.
 - On a disposal, the proceeds less the tax value are taxed or deducted. If the class's disposals are taxed separately, neither happens.
-- Land, and assets that earn only separately taxed income, are left out of the register. Their book entries are still reversed.
+- Land, and assets that earn only separately taxed income, are left out of the register. Their book depreciation is still reversed. In the sample tables, the result of selling land goes under `land_sale_result`.
 - These are refused: a repeated asset id, an asset that goes into service after the year, a new asset with earlier depreciation, and a disposal outside the year or before the asset's first month.
 - So are a loss from this year or later, and two losses of one year and kind. A loss that has already expired is accepted, and shown as expired. It still needs a row for its year, and so does an asset that's fully depreciated.
 - `new_loss_kind` needs a row in force even in a year with a profit. So if the losses table has no `standard` row, the books have to name a kind.

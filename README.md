@@ -56,7 +56,7 @@ The files are UTF-8. Every row has a `name`, a `from_year` and a `basis`, which 
 
 | File | Its other columns |
 |-|-|
-| accounts.csv | `treatment` is `ordinary`, `disallowed`, `separately_taxed`, `exempt`, `replaced` (book depreciation and disposal results, which the asset register replaces) or `balance_sheet` (no part of profit). `percent` is how much is disallowed, separately taxed or exempt, and blank means all. `is_turnover` says whether it counts toward the relief's limits |
+| accounts.csv | `treatment` is `ordinary`, `disallowed`, `separately_taxed`, `exempt`, `replaced` (book depreciation, which the asset register replaces), `replaced_disposal` (book results on disposals, which it replaces too) or `balance_sheet` (no part of profit). `percent` is how much is disallowed, separately taxed or exempt, and blank means all. `is_turnover` says whether it counts toward the relief's limits |
 | assets.csv | `life_years`, `straight_line_percent` and `declining_balance_percent` (blank forbids that method), and `is_disposal_taxed_separately` |
 | losses.csv | `carry_years`, the number of following years in which a loss can be used |
 | rates.csv | `percent`, and `round_down_to` for taxable income. With turnover up to `relief_ceiling`, `relief_percent` comes off the tax on the share of income from the first `relief_turnover` |

@@ -10,8 +10,8 @@ import ./rule_table { NoRule, RuleTable }
 pub data Account { name: Text, category: Text, debit: Amount = 0, credit: Amount = 0 }
 pub Account is Json
 
-// `replaced` is for book depreciation and book gains or losses on disposals, whose tax figures come
-// from the asset register.
+// `replaced` is for book depreciation, and `replaced_disposal` for book gains or losses on
+// disposals. Their tax figures come from the asset register.
 pub table Treatment | adjustment: AdjustmentKind? | can_be_partial: Bool {
   balance_sheet     | none                        | false
   ordinary          | none                        | false
@@ -19,6 +19,7 @@ pub table Treatment | adjustment: AdjustmentKind? | can_be_partial: Bool {
   separately_taxed  | :separately_taxed_income    | true
   exempt            | :exempt_income              | true
   replaced          | :book_asset_entry           | false
+  replaced_disposal | :book_asset_entry           | false
 }
 
 pub data AccountRule {
@@ -104,7 +105,7 @@ spec fn reversal_of(account: Account, found: AccountRule?) -> [Adjustment] {
     :disallowed => :disallowed_expense
     :separately_taxed => :separately_taxed_income
     :exempt => :exempt_income
-    :replaced => :book_asset_entry
+    :replaced | :replaced_disposal => :book_asset_entry
   }
 
   amount = money.exact_percent(account.debit - account.credit, rule.percent else 100)

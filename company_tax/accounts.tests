@@ -63,6 +63,11 @@ test "an unknown category is refused, and isn't taken as deductible" {
 }
 
 test "a row that contradicts itself is refused" {
-  row = each("a,2009,ordinary,50,no,", "a,2009,replaced,50,no,", "a,2009,balance_sheet,,yes,")
+  row = each(
+    "a,2009,ordinary,50,no,",
+    "a,2009,replaced,50,no,",
+    "a,2009,replaced_disposal,50,no,",
+    "a,2009,balance_sheet,,yes,",
+  )
   expect RuleTable<AccountRule>.read("accounts", header + row) fails BadTable { .. }
 }

@@ -233,3 +233,31 @@ test "an asset's schedule follows the company's book years" {
   expect assess(Books { ..books, first_month: 4 }).assets[1].depreciation == 175_000_000
   expect assess(books) fails OffSchedule { id: "press", scheduled } and scheduled == 400_000_000
 }
+
+const sales = Account { name: "Sales", category: "revenue", credit: 1_000_000_000 }
+
+test "a book gain on a van is replaced by the register's" {
+  van = Asset {
+    ..truck(2021, 1),
+    class: "group_1",
+    cost: 800_000_000,
+    depreciated: 600_000_000,
+    disposal: assets.Disposal { month: YearMonth { year: 2024, month: 7 }, proceeds: 250_000_000 },
+  }
+
+  books = books_of(2024, [sales, income("book_disposal_result", 200_000_000)])
+  result = assess(Books { ..books, assets: [van] })
+  expect result.adjustments.map(line => (line.kind, line.amount)) == [
+    (:book_asset_entry, -200_000_000),
+    (:tax_depreciation, -100_000_000),
+    (:tax_disposal, 150_000_000),
+  ]
+  expect result.taxable_income == 1_050_000_000 and result.charge.tax == 115_500_000
+}
+
+test "a gain on land is taxed separately, and isn't turnover" {
+  result = assess(books_of(2024, [sales, income("land_sale_result", 200_000_000)]))
+  expect result.adjustments.map(line => (line.kind, line.amount, line.basis))
+    == [(:separately_taxed_income, -200_000_000, "Art. 4(2)d")]
+  expect result.turnover == 1_000_000_000 and result.charge.tax == 110_000_000
+}

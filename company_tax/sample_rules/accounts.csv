@@ -15,6 +15,7 @@ unlisted_entertainment,2009,disallowed,,no,SE-27/PJ.22/1986
 cost_of_final_income,2009,disallowed,,no,PP 94/2010 Art. 13
 deposit_interest,2009,separately_taxed,,yes,Art. 4(2)a
 building_rent,2009,separately_taxed,,yes,Art. 4(2)d
+land_sale_result,2009,separately_taxed,,no,Art. 4(2)d
 exempt_dividends,2009,exempt,,yes,Art. 4(3)f
 book_depreciation,2009,replaced,,no,Art. 11
-book_disposal_result,2009,replaced,,no,Art. 11(8)
+book_disposal_result,2009,replaced_disposal,,no,Art. 11(8)
