@@ -397,3 +397,12 @@ test "earlier depreciation within 1,000 rupiah of the schedule is used as given"
     expect amounts_beside("Tax due", printed) == [Rupiah(tax)]
   })
 }
+
+test "a gain on a van that's left out of the register doesn't go untaxed" with scenarios {
+  with_tool(() => {
+    gain = `{"name":"Gain on van","category":"book_disposal_result","credit":200000000}`
+    expect run_with(`"accounts":[` + "{sales},{gain}]") == refused(
+      `account "Gain on van" has a result on a disposal, but no asset has a disposal this year`
+    )
+  })
+}
