@@ -89,6 +89,19 @@ pub spec fn turnover_of(accounts: [Account], rules: RuleTable<AccountRule>, year
   })
 }
 
+// The net book gain that's taken out of the profit, for the register's disposals to replace.
+pub spec fn disposal_result_of(
+  accounts: [Account],
+  rules: RuleTable<AccountRule>,
+  year: Year,
+) -> Rupiah {
+  accounts.sum(account => {
+    counts =
+      rules.find(account.category, year) is some(rule) and rule.treatment == :replaced_disposal
+    if counts { account.credit - account.debit } else { 0 }
+  })
+}
+
 pub spec fn adjustments_of(
   accounts: [Account],
   rules: RuleTable<AccountRule>,

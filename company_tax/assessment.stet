@@ -81,6 +81,9 @@ pub fn Books.assess(self, rules: Rules) -> Assessment
     )
   }
 
+  // A book result on disposals is never replaced when the register has no disposal.
+  claim if succeeds { has_its_disposal(self, rules) }
+
   claim if succeeds { deducts_what_the_schedules_show(result) }
   claim if succeeds { result.year == @year and carries_what_is_left(result, self) }
 
@@ -180,6 +183,11 @@ spec fn can_be_assessed(books: Books, rules: Rules) -> Bool {
     and losses.can_be_brought_forward(books.losses, year)
     and losses.have_rules(books.losses, rules.losses)
     and prepayments.have_rules(books.prepayments, rules.prepayments, year)
+}
+
+spec fn has_its_disposal(books: Books, rules: Rules) -> Bool {
+  accounts.disposal_result_of(books.accounts, rules.accounts, books.year) == 0
+    or books.assets.any(asset => asset.disposal is not none)
 }
 
 // All the debits, credits, costs, proceeds and prepayments, with none set against another.
