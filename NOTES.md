@@ -4,7 +4,6 @@
 
 SPEC.md is a short brief, so these were decided without the owner. A tax specialist should confirm them.
 
-8. **Should a book entry be refused if the register has nothing to replace it?** It's reversed anyway, as a sale of land needs. So if a disposal is left out of the register, its book gain goes untaxed. The alternative is a category of its own for land, and a refusal of the rest.
 9. **Should a table say which of its names are new?** It doesn't, so a later row that's spelled `Resident` or `residnet` starts a rule of its own, and the old `resident` row stays in force. The alternative is a list of names, or a column for a row's last year.
 10. **Is `750.000` in the books 750 rupiah?** Yes, even in quotes, since that's what JSON means by it and a ledger may export three places. A person who types it may mean 750 thousand. The alternative is to refuse it, as the tables do.
 
@@ -18,6 +17,7 @@ SPEC.md is a short brief, so these were decided without the owner. A tax special
 6. Nothing is guessed: if the tables have no rule for an entry, I get a refusal and not a figure.
 7. No asset is assessed from earlier depreciation that's more than 1,000 rupiah from its scheduled figure, unless I've confirmed it.
 8. Under the same tables, next year's books are never refused for a figure that this year carried.
+9. A book result on disposals is never replaced when my register has no disposal. The result is the net of those accounts.
 
 ## Other rules
 

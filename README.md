@@ -62,12 +62,14 @@ The files are UTF-8. Every row has a `name`, a `from_year` and a `basis`, which 
 | rates.csv | `percent`, and `round_down_to` for taxable income. With turnover up to `relief_ceiling`, `relief_percent` comes off the tax on the share of income from the first `relief_turnover` |
 | prepayments.csv | `credit` is `refundable`, `non_refundable` or `not_creditable` |
 
+If the `replaced_disposal` balances don't add up to zero, and no asset has a disposal this year, the books are refused. The refusal names the first such account whose balance isn't zero. **One disposal that's missing among several isn't noticed.** Nor is any whose account is only `replaced`.
+
 ## What's proved
 
 The proofs begin with the books and the tables' rows as values, and end at the assessment that the library returns. They show that it follows the tables and NOTES.md, and not that those follow the law. For any books and tables:
 
 - **Finding a rule.** A table keeps every row that was read, and refuses two with the same name and year. The row in force is the latest of its name that has started. Accounts, rates and prepayments take the tax year's row, a loss that of the year it arose, and an asset that of the calendar year it went into service.
-- **Refusals.** Books are refused if any entry has no rule, if the year is out of range, or if an asset or a loss breaks a rule in NOTES.md. The only other refusal is for a total that doesn't fit, which can't happen while the debits, credits, costs, proceeds and prepayments add up to 40 quadrillion rupiah or less. The library's own arithmetic never overflows.
+- **Refusals.** Books are refused if any entry has no rule, if the year is out of range, if an asset or a loss breaks a rule in NOTES.md, or if they have a net book result on disposals and no disposal. The only other refusal is for a total that doesn't fit, which can't happen while the debits, credits, costs, proceeds and prepayments add up to 40 quadrillion rupiah or less. The library's own arithmetic never overflows.
 - **The reconciliation.** Accounting profit plus the listed adjustments is exactly the taxable income. The profit and the turnover are the totals of their accounts, and each account has just the adjustment that its rule gives. The lines for losses, depreciation and disposals add up to the totals of their schedules. A new loss is the negative fiscal profit, and the rounding goes down to the next multiple of the rule's step.
 - **Losses** are used oldest first, never after the period that their rule gives, and never beyond the fiscal profit. Up to that profit, all that can be used is used. Each loss is wholly used, expired or carried into next year.
 - **Assets.** The year's depreciation, and the gain or loss on a disposal, are what the rule gives, to the sen. Earlier depreciation plus this year's never exceeds the cost, and a loss on a disposal is no more than the value that's left. Unless it's confirmed, the earlier depreciation is within 1,000 rupiah of the scheduled figure. It's used as given, so the limit holds exactly over an asset's life only if each year starts from the balances that the last one carried.

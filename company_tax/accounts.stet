@@ -35,6 +35,15 @@ pub AccountRule is csv.Csv
 
 pub data AccountSummary { profit: Rupiah, turnover: Rupiah, adjustments: List<Adjustment> }
 
+// An account has a result on a disposal, and the register has nothing to replace it with.
+pub data MissingDisposal { account: Text }
+
+MissingDisposal is Shown {
+  fn text(self) -> Text {
+    "account \"{@account}\" has a result on a disposal, but no asset has a disposal this year"
+  }
+}
+
 data Entry { account: Account, rule: AccountRule }
 
 // Lists an adjustment for each account that needs one, in the accounts' order.
@@ -64,6 +73,28 @@ pub fn summarize(accounts: [Account], rules: RuleTable<AccountRule>, year: Year)
     turnover: money.total(entries, entry => entry.turnover()),
     adjustments: entries.flat_map(entry => entry.adjustments()),
   }
+}
+
+// For a year with no disposal. Entries that cancel out, such as one and its correction, are
+// allowed.
+pub fn check_no_disposal_result(accounts: [Account], rules: RuleTable<AccountRule>, year: Year)
+    fails MissingDisposal {
+  claim succeeds == (disposal_result_of(accounts, rules, year) == 0)
+
+  // This is wider than a Rupiah, since other accounts may be what keeps the profit in range.
+  var sen: i128 = 0, first_name: Str? = none
+  for at, account in accounts {
+    invariant sen == disposal_result_of(accounts[..at], rules, year).units
+    invariant sen == 0 or first_name is not none
+
+    balance = account.credit - account.debit
+    if balance != 0 and rules.find(account.category, year)?.treatment == :replaced_disposal {
+      sen += balance.units
+      if first_name is none { first_name = account.name }
+    }
+  }
+
+  if sen != 0 { fail MissingDisposal { account: first_name else never } }
 }
 
 pub spec fn gross(accounts: [Account]) -> Rupiah {

@@ -1,7 +1,7 @@
 // Puts the steps together, from one year's books to the tax due and next year's balances.
 import json { Json }
 import time { Month, Year, YearMonth }
-import ./accounts { Account }
+import ./accounts { Account, MissingDisposal }
 import ./adjustment { Adjustment }
 import ./assets { Asset, AssetYear, BadAsset, OffSchedule }
 import ./losses { BadLoss, Loss, LossYear }
@@ -49,7 +49,7 @@ pub data Assessment {
 pub Assessment is Json
 
 pub fn Books.assess(self, rules: Rules) -> Assessment
-    fails NoRule | BadAsset | OffSchedule | BadLoss | TooLarge | YearOutOfRange {
+    fails NoRule | BadAsset | OffSchedule | MissingDisposal | BadLoss | TooLarge | YearOutOfRange {
   // Nothing is guessed, and books that make sense are only refused for their size.
   claim if succeeds { can_be_assessed(self, rules) }
   claim if can_be_assessed(self, rules) { succeeds or fails TooLarge }
@@ -116,6 +116,10 @@ pub fn Books.assess(self, rules: Rules) -> Assessment
 
   summary = accounts.summarize(@accounts, rules.accounts, year)
   asset_years = assets.depreciate_all(@assets, rules.assets, book_year_start(year, @first_month))
+  if @assets.all(asset => asset.disposal is none) {
+    accounts.check_no_disposal_result(@accounts, rules.accounts, year)
+  }
+
   asset_lines = assets.adjustments(asset_years)
   fiscal_profit = money.total(
     [summary.profit, net_amount(summary.adjustments), net_amount(asset_lines)],
@@ -180,6 +184,7 @@ spec fn can_be_assessed(books: Books, rules: Rules) -> Bool {
       rules.assets,
       book_year_start(year, books.first_month),
     )
+    and has_its_disposal(books, rules)
     and losses.can_be_brought_forward(books.losses, year)
     and losses.have_rules(books.losses, rules.losses)
     and prepayments.have_rules(books.prepayments, rules.prepayments, year)

@@ -261,3 +261,34 @@ test "a gain on land is taxed separately, and isn't turnover" {
     == [(:separately_taxed_income, -200_000_000, "Art. 4(2)d")]
   expect result.turnover == 1_000_000_000 and result.charge.tax == 110_000_000
 }
+
+fn disposal_line(name: Str, debit: Amount = 0, credit: Amount = 0) -> Account {
+  Account { name, category: "book_disposal_result", debit, credit }
+}
+
+test "book results on disposals that cancel out need no disposal" {
+  lines = [disposal_line("Gain", credit: 5_000_000), disposal_line("Loss", debit: 5_000_000)]
+  expect assess(books_of(2024, [sales] + lines)).charge.tax == 110_000_000
+}
+
+test "a missing disposal is blamed on the first account of its kind that has a balance" {
+  books = Books {
+    ..books_of(2024, [
+      expense("book_depreciation", 9),
+      disposal_line("Settled", debit: 7, credit: 7),
+      disposal_line("Loss on crane", debit: 5),
+      disposal_line("Gain on van", credit: each(0, 4.99, 5.01)),
+    ]),
+    assets: [truck(2024, 1)],
+  }
+
+  expect assess(books) fails MissingDisposal { account: "Loss on crane" }
+}
+
+test "results on disposals that are too large to total are still noticed" {
+  largest = Rupiah.units(Int.max_value())
+  gain = disposal_line("Gain", credit: largest)
+  cost = expense("deductible_expense", largest)
+  books = books_of(2024, [gain, gain, disposal_line("Rest", credit: 0.02), cost, cost])
+  expect assess(books) fails MissingDisposal { account: "Gain" }
+}

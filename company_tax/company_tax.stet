@@ -50,6 +50,7 @@ pub type NoRule = rule_table.NoRule
 pub type BadAsset = assets.BadAsset
 pub type AssetFault = assets.AssetFault
 pub type OffSchedule = assets.OffSchedule
+pub type MissingDisposal = accounts.MissingDisposal
 pub type BadLoss = losses.BadLoss
 pub type LossFault = losses.LossFault
 pub type TooLarge = money.TooLarge
