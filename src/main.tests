@@ -406,3 +406,39 @@ test "a gain on a van that's left out of the register doesn't go untaxed" with s
     )
   })
 }
+
+const mark_reason = "must have at most 2 digits after the point, and no thousands mark"
+
+fn run_with_prepayment(amount: Str) -> CommandResult {
+  run_with(`"accounts":[` + sales + `],"prepayments":[{"kind":"pph_23","amount":` + amount + "}]")
+}
+
+test "a prepayment of 750.000 isn't credited as 750 rupiah" with scenarios {
+  amount = each("750.000", `"750.000"`, "750.500", `"750\u002e000"`)
+  with_tool(() => {
+    expect run_with_prepayment(amount)
+      == refused(`the books: "prepayments[0].amount": ` + mark_reason)
+  })
+}
+
+test "an amount whose point can't be a thousands mark is read" with scenarios {
+  (amount, due) = each(
+    ("750", 109_999_250),
+    ("750.00", 109_999_250),
+    ("750.0000", 109_999_250),
+    ("7.5e2", 109_999_250),
+    ("750000.000", 109_250_000),
+    ("1000.000", 109_999_000),
+    ("0.000", 110_000_000),
+  )
+  with_tool(() => {
+    expect amounts_beside("Tax due", run_with_prepayment(amount).stdout) == [Rupiah(due)]
+  })
+}
+
+test "a name or an id may look like an amount with a thousands mark" with scenarios {
+  with_tool(() => {
+    input = example.utf8_lossy().replace("Sales", "410.100").replace("Press", "1.000")
+    expect amounts_beside("Tax due", run_command("rules -", input: input).stdout) == [89_324_997]
+  })
+}
