@@ -442,3 +442,26 @@ test "a name or an id may look like an amount with a thousands mark" with scenar
     expect amounts_beside("Tax due", run_command("rules -", input: input).stdout) == [89_324_997]
   })
 }
+
+type Thousands = Int where 1 <= it <= 999
+type Ones = Int where 0 <= it <= 999
+
+// The amounts are found by how they're printed, so a field that's added later is tried too.
+test "no amount in the books may have a thousands mark" (thousands: Thousands, ones: Ones)
+    with scenarios {
+  quote = each("", `"`)
+  marked = "{quote}{thousands}.{each(ones / 10 * 10, ones).zero_pad(3)}{quote}"
+  lines = json.pretty(json.encode(json.decode<Books>(example))).lines().map(line => Text(line))
+  with_tool(() => {
+    for at, line in lines {
+      (field, some(value)) = line.trim().trim_suffix(",").cut_text(": ") else continue
+      if not value.contains(".") or Rupiah.read(value) is none { continue }
+
+      var changed = copy lines
+      changed[at] = line.replace(value, marked)
+      result = run_command("rules -", input: changed.join("\n"))
+      expect result.exit_code == 1 and result.stdout == ""
+      expect result.stderr.ends_with(".{field[1..]}: {mark_reason}\n")
+    }
+  })
+}
