@@ -5,7 +5,6 @@
 SPEC.md is a short brief, so these were decided without the owner. A tax specialist should confirm them.
 
 9. **Should a table say which of its names are new?** It doesn't, so a later row that's spelled `Resident` or `residnet` starts a rule of its own, and the old `resident` row stays in force. The alternative is a list of names, or a column for a row's last year.
-10. **Is `750.000` in the books 750 rupiah?** Yes, even in quotes, since that's what JSON means by it and a ledger may export three places. A person who types it may mean 750 thousand. The alternative is to refuse it, as the tables do.
 
 ## Rules that must always hold
 

@@ -34,9 +34,13 @@ fn main() {
 }
 ```
 
+To read books from JSON, call `Books.read(bytes)`, as the command does. It fails with a `json.Error` that says where the mistake is. `json.decode` would miss thousands marks and misspelled fields.
+
 ## The books
 
 See [the example](example/books-2024.json). Amounts are rupiah with at most two decimal places, and are never negative. They are exact JSON numbers, so read any above ten trillion as decimals and not as floats.
+
+An amount that's written as a whole number from 1 to 999, a point and exactly three digits, such as `750.000`, is refused, in quotes or not, since the point may be a thousands mark. Write `750000` or `750.00`. Names and ids may look like that.
 
 | Field | What it holds |
 |-|-|
@@ -84,7 +88,8 @@ Amounts can't be negative, percentages are from 0 to 100, an asset's earlier dep
 ## What's only tested
 
 - Reading CSV text into rows, and passing those to the right table.
-- Which reason a refusal gives, and its wording.
+- Reading the books from JSON, and refusing a thousands mark there or in a table.
+- Which reason a refusal gives, its wording, and the account or scheduled figure that it names.
 - How the totals for assets and losses are split into lines of the reconciliation, those lines' labels, a loss's legal reference, and the order of the lines and of the list of losses.
 - All of the command. On generated books, its JSON is compared with the library's answer, and its report is added up as it's printed.
 

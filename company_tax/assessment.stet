@@ -10,6 +10,7 @@ import ./prepayments { Prepayment, Settlement }
 import ./rates { Charge }
 import ./rule_table { NoRule }
 import ./rules as rule_set { Rules }
+import ./written_amounts
 
 pub data YearOutOfRange {}
 
@@ -31,6 +32,13 @@ pub data Books {
 }
 
 pub Books is Json
+
+// Reads JSON that a person may have typed. Unlike `json.decode`, it refuses an amount such as
+// 750.000, and a field that it doesn't know, since either would change the tax in silence.
+pub fn Books.read(source: [u8]) -> Books fails json.Error {
+  written_amounts.check(source)
+  json.decode_strict<Books>(source)
+}
 
 pub data Assessment {
   year: Year,

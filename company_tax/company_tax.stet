@@ -1,6 +1,7 @@
 // Bridges an Indonesian company's accounting profit to the income tax that it owes.
 //
 //     rules = company_tax.Rules.read(title => io.read_text("{folder}/{title}.csv"))
+//     books = company_tax.Books.read(io.read("books.json"))
 //     assessment = books.assess(rules)
 
 pub module

@@ -19,6 +19,18 @@ TooLarge is Shown {
 // Books whose amounts add up to no more than this are proved to fit.
 pub const safe_total = Rupiah(40_000_000_000_000_000)
 
+const marks = ascii_set(".,")
+
+// Finds a number such as 1.000 or 25,500, which could be decoded as a thousandth of what's meant.
+pub fn has_thousands_mark(written: Str) -> Bool {
+  mark = written.find_in(marks) else return false
+  (thousands, ones) = (written.bytes[..mark], written.bytes[mark + 1..])
+  ones.size == 3
+    and ones.to_u64() is not none
+    and thousands.to_int() is some(count)
+    and 1 <= count <= 999
+}
+
 // Adds up an amount for each item. Only the total has to fit, so the items' order doesn't matter.
 pub fn total<T>(items: [T], amount_of: pure fn(T) -> Rupiah) -> Rupiah fails TooLarge {
   claim if succeeds { result == items.sum(amount_of) }

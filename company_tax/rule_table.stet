@@ -2,6 +2,7 @@
 import csv
 import time { Year }
 import unicode
+import ./money
 
 // Each row holds from its year until a later row with the same name replaces it.
 pub type RuleTable<Rule: Owned> { title: Text, versions: Map<Text, List<Version<Rule>>> }
@@ -129,14 +130,10 @@ fn read_rows<Rule: Owned + csv.Csv>(text: Str) -> List<Row<Rule>> {
   rows
 }
 
-const marks = ascii_set(".,")
-
-// Finds a number such as 1.000 or 25,500, which could be decoded as a thousandth of what's meant.
+// Text isn't a number, and a percentage can have three decimal places.
 fn has_thousands_mark(column: Str, cell: Str) -> Bool {
-  // Text isn't a number, and a percentage can have three decimal places.
   if column is "name" | "basis" or column.ends_with("percent") { return false }
-  [thousands, ones] = cell.trim().split_in(marks).list() else return false
-  ones.size == 3 and thousands.to_int() is some(count) and 1 <= count <= 999
+  money.has_thousands_mark(cell.trim())
 }
 
 // Returns the latest rule of this name that starts in the year or before it.

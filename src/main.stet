@@ -20,9 +20,7 @@ type Output = report | json | next_year
 fn assess_files(options: Options) -> Assessment {
   folder = options.rules.path()
   rules = Rules.read(title => io.read_text("{folder}/{title}.csv"))
-
-  // Strict, since a misspelled "losses" or "debit" would otherwise change the tax in silence.
-  books = json.decode_strict<Books>(io.reader_or_stdin(options.books.path()).read_all())
+  books = Books.read(io.reader_or_stdin(options.books.path()).read_all())
   books.assess(rules)
 }
 

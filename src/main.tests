@@ -85,7 +85,10 @@ test "a mistake in the books is refused, with no figures" with scenarios {
   with_tool(() => {
     expect run_with(`"accounts":[],"loses":[]`)
       == refused("the books: line 1: loses isn't allowed here. Did you mean losses?")
+    expect run_with(`"accounts":[],"year":2025`) == refused(`the books: "year": appears twice`)
     expect run_with(`"accounts":[{"name":"a","category":"revenue","credit":1.005}]`)
+      == refused(`the books: "accounts[0].credit": ` + mark_reason)
+    expect run_with(`"accounts":[{"name":"a","category":"revenue","credit":1000.005}]`)
       == refused(`the books: "accounts[0].credit": must have at most 2 digits after the point`)
     expect run_with(`"accounts":[{"name":"a","category":"revenue","credit":-1}]`)
       == refused(`the books: "accounts[0].credit": must be at least 0`)
