@@ -468,3 +468,13 @@ test "no amount in the books may have a thousands mark" (thousands: Thousands, o
     }
   })
 }
+
+test "a rate that's spelled Resident doesn't leave the old rate in force" with scenarios {
+  regime = each("resident", "listed")
+  with_tool(() => {
+    rates = scenarios.read_file("rules/rates.csv") else panic("it's a sample table")
+    write_file("rules/rates.csv", rates.replace("resident,2020", "Resident,2020"))
+    expect run_command("rules -", input: example.utf8_lossy().replace("resident", regime))
+      == refused(`the rates table: "Resident" differs from "resident" only in case, on line 4`)
+  })
+}
