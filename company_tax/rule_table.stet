@@ -62,9 +62,11 @@ pub fn RuleTable.read<Rule: Owned + Copy + csv.Csv>(title: Str, text: Str) -> Ru
 }
 
 fn RuleTable.of_rows<Rule: Owned + Copy>(title: Str, rows: [Row<Rule>]) -> RuleTable<Rule> {
-  // Rows are refused only if two of them contradict each other.
+  // Rows are refused only if two of them contradict each other, or spell one name in two ways.
   claim fails == any i in 0..rows.size {
-    any j in 0..i { rows[i].key == rows[j].key }
+    any j in 0..i {
+      rows[i].key == rows[j].key or differ_only_in_case(rows[i].key.name, rows[j].key.name)
+    }
   }
 
   // Each name has just the rows that were given for it.
@@ -88,6 +90,10 @@ fn RuleTable.of_rows<Rule: Owned + Copy>(title: Str, rows: [Row<Rule>]) -> RuleT
   }
 
   RuleTable { title, versions }
+}
+
+spec fn differ_only_in_case(a: Str, b: Str) -> Bool {
+  a != b and unicode.folded(a) == unicode.folded(b)
 }
 
 spec fn history_in<Rule: Owned + Copy>(rows: [Row<Rule>], name: Str) -> [Version<Rule>] {

@@ -120,3 +120,27 @@ test "a byte-order mark and spaces around the headings are ignored" {
   rules = levies("\u{feff}name, from_year, percent \nbase, 2020, 22\n")
   expect rules.in_force("base", 2020).percent == 22
 }
+
+fn with_capitals(name: Str, is_capital: [Bool; 4]) -> Text {
+  var spelled = ""
+  for at, char in name.char_list() {
+    spelled.push_char(if is_capital[at] { unicode.upper_char(char) } else { char })
+  }
+
+  spelled
+}
+
+test "a name is spelled one way in a table, in any script" (
+  first: [Bool; 4],
+  second: [Bool; 4],
+  year: NearYear,
+) {
+  name = each("base", "café", "сбор")
+  (one, other) = (with_capitals(name, first), with_capitals(name, second))
+  answer = refusal("name,from_year,percent\n{one},2021,25\nlow,2021,1\n{other},{year},22\n")
+  if one != other {
+    expect answer == "the levies table: \"{other}\" differs from \"{one}\" only in case, on line 4"
+  } else {
+    expect (answer == "accepted") == (year != 2021)
+  }
+}
