@@ -2,9 +2,7 @@
 
 ## Open questions
 
-SPEC.md is a short brief, so these were decided without the owner. A tax specialist should confirm them.
-
-9. **Should a table say which of its names are new?** It doesn't, so a later row that's spelled `Resident` or `residnet` starts a rule of its own, and the old `resident` row stays in force. The alternative is a list of names, or a column for a row's last year.
+None.
 
 ## Rules that must always hold
 

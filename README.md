@@ -58,6 +58,8 @@ An asset's *scheduled figure* is the `depreciated` that would have been carried 
 
 The files are UTF-8. Every row has a `name`, a `from_year` and a `basis`, which is the legal reference to show beside the result. A row holds from its year until a later row with the same name replaces it. Other columns are ignored, but no two may have the same heading. A file that's separated by semicolons has decimal commas. Numbers have no thousands marks, so an amount such as `1.000` or `1,000` is refused.
 
+A table in which two names differ only in upper and lower case is refused. **Any other misspelling still starts a rule of its own,** so a row named `residnet` leaves the older `resident` row in force.
+
 | File | Its other columns |
 |-|-|
 | accounts.csv | `treatment` is `ordinary`, `disallowed`, `separately_taxed`, `exempt`, `replaced` (book depreciation, which the asset register replaces), `replaced_disposal` (book results on disposals, which it replaces too) or `balance_sheet` (no part of profit). `percent` is how much is disallowed, separately taxed or exempt, and blank means all. `is_turnover` says whether it counts toward the relief's limits |
@@ -72,7 +74,7 @@ If the `replaced_disposal` balances don't add up to zero, and no asset has a dis
 
 The proofs begin with the books and the tables' rows as values, and end at the assessment that the library returns. They show that it follows the tables and NOTES.md, and not that those follow the law. For any books and tables:
 
-- **Finding a rule.** A table keeps every row that was read, and refuses two with the same name and year. The row in force is the latest of its name that has started. Accounts, rates and prepayments take the tax year's row, a loss that of the year it arose, and an asset that of the calendar year it went into service.
+- **Finding a rule.** A table keeps every row that was read, and refuses two with the same name and year, or with names that differ only in case. The row in force is the latest of its name that has started. Accounts, rates and prepayments take the tax year's row, a loss that of the year it arose, and an asset that of the calendar year it went into service.
 - **Refusals.** Books are refused if any entry has no rule, if the year is out of range, if an asset or a loss breaks a rule in NOTES.md, or if they have a net book result on disposals and no disposal. The only other refusal is for a total that doesn't fit, which can't happen while the debits, credits, costs, proceeds and prepayments add up to 40 quadrillion rupiah or less. The library's own arithmetic never overflows.
 - **The reconciliation.** Accounting profit plus the listed adjustments is exactly the taxable income. The profit and the turnover are the totals of their accounts, and each account has just the adjustment that its rule gives. The lines for losses, depreciation and disposals add up to the totals of their schedules. A new loss is the negative fiscal profit, and the rounding goes down to the next multiple of the rule's step.
 - **Losses** are used oldest first, never after the period that their rule gives, and never beyond the fiscal profit. Up to that profit, all that can be used is used. Each loss is wholly used, expired or carried into next year.

@@ -63,11 +63,7 @@ pub fn RuleTable.read<Rule: Owned + Copy + csv.Csv>(title: Str, text: Str) -> Ru
 
 fn RuleTable.of_rows<Rule: Owned + Copy>(title: Str, rows: [Row<Rule>]) -> RuleTable<Rule> {
   // Rows are refused only if two of them contradict each other, or spell one name in two ways.
-  claim fails == any i in 0..rows.size {
-    any j in 0..i {
-      rows[i].key == rows[j].key or differ_only_in_case(rows[i].key.name, rows[j].key.name)
-    }
-  }
+  claim fails == (not rows.all_distinct(row => row.key) or has_two_spellings(rows))
 
   // Each name has just the rows that were given for it.
   claim if succeeds {
@@ -76,7 +72,12 @@ fn RuleTable.of_rows<Rule: Owned + Copy>(title: Str, rows: [Row<Rule>]) -> RuleT
   }
 
   var versions = Map<Text, List<Version<Rule>>>()
-  for row in rows {
+  for at, row in rows {
+    invariant rows[..at].all_distinct(earlier => earlier.key)
+    invariant every name: Text {
+      identical(RuleTable { title, versions }.history(name), history_in(rows[..at], name))
+    }
+
     RowKey { name, from_year } = row.key
     edit history = versions.get_or_insert(name, [])
     if history.any(version => version.from_year == from_year) {
@@ -89,7 +90,39 @@ fn RuleTable.of_rows<Rule: Owned + Copy>(title: Str, rows: [Row<Rule>]) -> RuleT
     history.push(Version { from_year, rule: row.rule })
   }
 
+  check_spellings(title, rows)
   RuleTable { title, versions }
+}
+
+fn check_spellings<Rule: Owned>(title: Str, rows: [Row<Rule>]) fails BadTable {
+  claim fails == has_two_spellings(rows)
+
+  var spellings = Map<Text, Text>()  // Each name as it was first written, by its folded form.
+  for at, row in rows {
+    invariant every i in 0..at {
+      spellings.get(unicode.folded(rows[i].key.name)) == rows[i].key.name
+    }
+
+    invariant every folded, spelling in spellings {
+      folded == unicode.folded(spelling) and any i in 0..at { rows[i].key.name == spelling }
+    }
+
+    name = row.key.name
+    spelling = spellings.get_or_insert(unicode.fold_simple(name), name)
+    if spelling != name {
+      fail BadTable {
+        title,
+        reason: "\"{name}\" differs from \"{spelling}\" only in case, on line {row.line}",
+      }
+    }
+  }
+}
+
+spec fn has_two_spellings<Rule: Owned>(rows: [Row<Rule>]) -> Bool {
+  opaque
+  any i in 0..rows.size {
+    any j in 0..i { differ_only_in_case(rows[i].key.name, rows[j].key.name) }
+  }
 }
 
 spec fn differ_only_in_case(a: Str, b: Str) -> Bool {
