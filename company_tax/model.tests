@@ -1,9 +1,9 @@
 // Runs a company through several years, beside a plain model that shares no code with the library.
 // The model has the sample rules written into it, counts in sen and depreciates month by month.
 import time { Month, YearMonth }
-import ./accounts { Account }
+import ./accounts { Account, MissingDisposal }
 import ./assessment { Books }
-import ./assets { Asset, Disposal, Method }
+import ./assets { Asset, Disposal, Method, OffSchedule }
 import ./money { Rupiah }
 import ./prepayments { Prepayment }
 import ./rules as rule_set { Rules }
@@ -38,7 +38,7 @@ fn Figure.rupiah(self) -> Rupiah { Rupiah.units(@in_sen()) }
 
 type Class = group_1 | group_3
 data Purchase { cost: Figure, position: Month, class: Class, method: Method }
-data Sale { proceeds: Figure, position: Month }
+data Sale { proceeds: Figure, book_gain: Figure, position: Month }
 
 data Events {
   revenue: Figure,
@@ -47,6 +47,7 @@ data Events {
   phones: Figure,
   interest: Figure,
   book_depreciation: Figure,
+  land_gain: Figure,
   installments: Figure,
   foreign_tax: Figure,
   purchase: Purchase?,
@@ -156,6 +157,7 @@ fn enter(edit books: Books, company: Company, events: Events) {
   books.accounts = [
     samples.income("revenue", events.revenue.rupiah()),
     samples.income("deposit_interest", events.interest.rupiah()),
+    samples.income("land_sale_result", events.land_gain.rupiah()),
     samples.expense("deductible_expense", events.costs.rupiah()),
     samples.expense("donations", events.donations.rupiah()),
     samples.expense("employee_phones", events.phones.rupiah()),
@@ -171,6 +173,7 @@ fn enter(edit books: Books, company: Company, events: Events) {
   if events.sale is some(sale) and not books.assets.is_empty() {
     month = company.month(books.year, sale.position)
     books.assets[0].disposal = Disposal { month, proceeds: sale.proceeds.rupiah() }
+    books.accounts.push(samples.income("book_disposal_result", sale.book_gain.rupiah()))
   }
 
   if events.purchase is some(purchase) {
@@ -185,6 +188,21 @@ fn enter(edit books: Books, company: Company, events: Events) {
   }
 }
 
+// Tries the year's books with the oldest asset's earlier depreciation left out, and then its sale.
+fn Model.expect_slips_to_be_refused(self, books: Books, rules: Rules, events: Events) {
+  oldest = @assets.first() else return
+  earlier = oldest.purchase.cost.in_sen() - oldest.value
+  if earlier > 100_000 and oldest.months_used < oldest.life_months {
+    slipped = Books { ..books, assets: [Asset { ..books.assets[0], depreciated: 0 }] }
+    expect slipped.assess(rules) fails OffSchedule { scheduled, .. } and scheduled.units == earlier
+  }
+
+  if events.sale is some(sale) and sale.book_gain.in_sen() > 0 {
+    slipped = Books { ..books, assets: [Asset { ..books.assets[0], disposal: none }] }
+    expect slipped.assess(rules) fails MissingDisposal { .. }
+  }
+}
+
 // Twelve years are enough for any loss to expire, and they cross every change in the rules.
 test "twelve years of a company agree with the model" (company: Company, history: [Events; 12]) {
   rules = company.rules()
@@ -193,6 +211,7 @@ test "twelve years of a company agree with the model" (company: Company, history
   var model = Model { company }
   for elapsed, events in history {
     enter(edit books, company, events)
+    model.expect_slips_to_be_refused(books, rules, events)
     result = books.assess(rules)
     books = result.next_year
     actual = Outcome {
