@@ -2,7 +2,7 @@
 
 ## Open questions
 
-None.
+1. **Where does the sale of an asset go, if it's kept out of the register and isn't land?** An asset that earns only separately taxed income is one. Under `book_disposal_result` its result is refused, or goes untaxed if some other asset was disposed of. The sample tables have no category for it, so a specialist has to add one, or it can go under `other_income` or `deductible_expense`.
 
 ## Rules that must always hold
 

@@ -2,7 +2,7 @@
 
 A library that takes an Indonesian company's account balances, assets, earlier losses and prepaid tax, and returns the income tax due, a reconciliation to the accounts and the balances for next year. The tax rules are five CSV tables that a specialist supplies. The library is in company_tax/, and src/ is a small command that drives it.
 
-**The tables in company_tax/sample_rules are a starting point that no specialist has checked.** NOTES.md has the open questions and the rules of detail.
+**The tables in company_tax/sample_rules are a starting point that no specialist has checked.** NOTES.md has what's still open, and the rules of detail.
 
 ## The command
 
