@@ -2,7 +2,7 @@
 
 ## Open questions
 
-1. **Where does the sale of an asset go, if it's kept out of the register and isn't land?** An asset that earns only separately taxed income is one. Under `book_disposal_result` its result is refused, or goes untaxed if some other asset was disposed of. The sample tables have no category for it, so a specialist has to add one, or it can go under `other_income` or `deductible_expense`.
+1. **Can a balance-sheet category be irregular?** Its balance is no part of the fiscal profit, so taking it out would give a wrong instalment. For now such a row is refused, like one that's turnover.
 
 ## Rules that must always hold
 
@@ -15,6 +15,9 @@
 7. No asset is assessed from earlier depreciation that's more than 1,000 rupiah from its scheduled figure, unless I've confirmed it.
 8. Under the same tables, next year's books are never refused for a figure that this year carried.
 9. A book result on disposals is never replaced when my register has no disposal. The result is the net of those accounts.
+10. If next year's books, as carried, turn out to have my regular profit as their fiscal profit, and the turnover that was projected, their tax is exactly my projected tax.
+11. My new instalment is never negative, and twelve of them never exceed my projected tax.
+12. Working out instalments never changes this year's tax, nor the assets and losses that I carry.
 
 ## Other rules
 
@@ -31,16 +34,22 @@
 - An asset's schedule is checked after its other faults. So a new asset with earlier depreciation, or an old one with value left after its life, is refused for that, however small the amount and even if it's confirmed.
 - `is_depreciated_confirmed` stays until it's taken out by hand. The JSON that's printed has it only where it's true.
 - On a disposal, the proceeds less the tax value are taxed or deducted. If the class's disposals are taxed separately, neither happens.
-- Land, and assets that earn only separately taxed income, are left out of the register. Their book depreciation is still reversed. In the sample tables, the result of selling land goes under `land_sale_result`.
+- Land, and assets that earn only separately taxed income, are left out of the register. Their book depreciation is still reversed. In the sample tables, the result of selling land or an unregistered building goes under `land_sale_result`, and that of any other unregistered asset under `other_disposal_result`.
 - These are refused: a repeated asset id, an asset that goes into service after the year, a new asset with earlier depreciation, and a disposal outside the year or before the asset's first month.
 - So are a loss from this year or later, and two losses of one year and kind. A loss that has already expired is accepted, and shown as expired. It still needs a row for its year, and so does an asset that's fully depreciated.
 - `new_loss_kind` needs a row in force even in a year with a profit. So if the losses table has no `standard` row, the books have to name a kind.
 - The oldest loss goes first even if a younger one then expires unused. Among losses of one year, the one that expires first goes first.
 - What's unused of a loss at the end of its last year is shown as expired in that year, and isn't carried.
 - Next year's books keep this year's `first_month`, `regime` and `new_loss_kind`. A company whose longer loss period has ended has to change the kind by hand, so the report's list of losses shows each one's kind.
-- Only assets and losses are carried into next year. Overpaid tax is reported, since Indonesia refunds it.
+- Only assets, losses and the new instalment are carried into next year. Overpaid tax is reported, since Indonesia refunds it.
 - The caller applies the limit on credit for foreign tax (Article 24), and enters the amount that may be credited. The library only keeps it from being refunded.
 - Non-refundable credits are set against the tax before refundable ones, in the order listed. What's over is lost.
 - Turnover of zero or less gets the whole relief. In the sample tables, a gain on a disposal isn't turnover, though other income is.
-- Tax years run from 1 to 9998, and a total can be up to about 92 quadrillion rupiah.
+- For instalments, the rate, its rounding and relief, and `return_month` come from the regime's row for next year. Accounts and prepayments keep this year's rows.
+- Each line of the trial balance is its own irregular item. An irregular account is left out of the projected turnover even if its item is zero, as an exempt one's is.
+- A regular profit below zero is shown as it is. No losses come off it, and the projected income is zero.
+- A `filed` before the next book year is refused even if there are no instalments. A late one, however late, counts as the `return_month`.
+- A month before the new instalment starts is never guessed. Without `last_instalment`, it's shown as not known.
+- Tax years run from 1 to 9998, and a total, including one for instalments, can be up to about 92 quadrillion rupiah.
+- No month after 9999-12 can be written. So if the tax year is 9998 and `first_month` is from 2 to 7, the year is assessed with no instalments, and the report says so.
 - The report wraps a label that's over 72 columns wide, and its figures go on the first line.
