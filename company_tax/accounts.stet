@@ -26,10 +26,12 @@ pub data AccountRule {
   treatment: Treatment,
   percent: Percent?,  // How much of the balance is treated this way. Blank means all of it.
   is_turnover: Bool,
+  is_irregular: Bool = false,  // It isn't expected again, so next year's instalments leave it out.
   basis: Text,
 }
   where percent is none or treatment.can_be_partial, "this treatment can't have a percent",
-    not (is_turnover and treatment is :balance_sheet), "the balance sheet isn't turnover"
+    not (is_turnover and treatment is :balance_sheet), "the balance sheet isn't turnover",
+    not (is_irregular and treatment is :balance_sheet), "the balance sheet can't be irregular"
 
 pub AccountRule is csv.Csv
 

@@ -137,8 +137,8 @@ test "an unknown kind for this year's loss is refused, whether or not there's a 
 
 test "a prepayment takes the rule of the tax year" {
   rules = samples.sample_rules_with([
-    ("prepayments", "pph_23,2024,non_refundable,"),
-    ("prepayments", "pph_23,2025,not_creditable,"),
+    ("prepayments", "pph_23,2024,non_refundable,yes,"),
+    ("prepayments", "pph_23,2025,not_creditable,yes,"),
   ])
   (year, kind, credited) = each(
     (2023, prepayments.Creditability.refundable, 500),

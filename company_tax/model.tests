@@ -13,11 +13,11 @@ import ./samples
 data Company { first_month: Month, is_listed: Bool, has_reforms: Bool }
 
 fn Company.rules(self) -> Rules {
-  var rows: List<(Str, Str)> = [("rates", "listed,2010,20,1000,0,0,0,")]
+  var rows: List<(Str, Str)> = [("rates", "listed,2010,20,1000,0,0,0,,")]
   if @has_reforms {
     rows.push(("losses", "standard,2017,2,"))
     rows.push(("assets", "group_1,2019,5,20,40,no,"))
-    rows.push(("prepayments", "pph_24,2021,refundable,"))
+    rows.push(("prepayments", "pph_24,2021,refundable,yes,"))
   }
 
   samples.sample_rules_with(rows)

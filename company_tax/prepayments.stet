@@ -11,7 +11,7 @@ pub Prepayment is Json
 
 pub type Creditability = refundable | non_refundable | not_creditable
 
-pub data PrepaymentRule { credit: Creditability, basis: Text }
+pub data PrepaymentRule { credit: Creditability, lowers_instalment: Bool = false, basis: Text }
 pub PrepaymentRule is csv.Csv
 
 pub data Credit { prepayment: Prepayment, credit: Creditability, credited: Amount, basis: Text }

@@ -2,6 +2,7 @@
 // 31E).
 import csv
 import json { Json }
+import time { Month }
 import ./money { Amount, Percent, Rupiah }
 
 pub type Step = Rupiah where it > 0
@@ -14,6 +15,8 @@ pub data RateRule {
   relief_percent: Percent,
   relief_turnover: Amount,
   relief_ceiling: Amount,
+  // The month of a book year by which last year's return is due. Blank means no instalments.
+  return_month: Month? = none,
   basis: Text,
 }
 

@@ -5,7 +5,14 @@ import unicode
 import ./money
 
 // Each row holds from its year until a later row with the same name replaces it.
-pub type RuleTable<Rule: Owned> { title: Text, versions: Map<Text, List<Version<Rule>>> }
+pub type RuleTable<Rule: Owned> {
+  title: Text,
+  versions: Map<Text, List<Version<Rule>>>,
+  absent_columns: List<Text> = [],
+}
+
+// These are for instalments, and older tables don't have them.
+const optional_columns: [Str] = ["is_irregular", "lowers_instalment", "return_month"]
 
 type Version<Rule: Owned> { from_year: Year, rule: Rule }
 
@@ -57,8 +64,16 @@ NoRule is Shown {
 // Reads CSV with the columns `name`, `from_year` and one for each field of Rule. The rows may come
 // in any order, and other columns are ignored.
 pub fn RuleTable.read<Rule: Owned + Copy + csv.Csv>(title: Str, text: Str) -> RuleTable<Rule> {
-  rows = read_rows<Rule>(text) catch e { fail BadTable { title, reason: "{e}" } }
-  RuleTable<Rule>.of_rows(title, rows)
+  (rows, absent_columns) = read_rows<Rule>(text) catch e { fail BadTable { title, reason: "{e}" } }
+  RuleTable { ..RuleTable<Rule>.of_rows(title, rows), absent_columns }
+}
+
+pub fn RuleTable.has_every_column(self) -> Bool { @absent_columns.is_empty() }
+
+pub fn RuleTable.check_every_column(self) fails BadTable {
+  if @absent_columns.first() is some(column) {
+    fail BadTable { title: @title, reason: "{MissingColumn { column }}" }
+  }
 }
 
 fn RuleTable.of_rows<Rule: Owned + Copy>(title: Str, rows: [Row<Rule>]) -> RuleTable<Rule> {
@@ -139,10 +154,12 @@ spec fn RuleTable.history(self, name: Str) -> [Version<Rule>] {
   if @versions.get(name) is some(history) { history } else { [] }
 }
 
-fn read_rows<Rule: Owned + csv.Csv>(text: Str) -> List<Row<Rule>> {
+// Returns the rows, and those of Rule's optional columns that the text doesn't have.
+fn read_rows<Rule: Owned + csv.Csv>(text: Str) -> (List<Row<Rule>>, List<Text>) {
   // A spreadsheet with Indonesian settings saves semicolons and decimal commas.
   separator = csv.guess_separator(text)
   options = csv.RecordOptions {
+    allow_missing: optional_columns,
     trim_cells: true,
     decimal_mark: if separator == ';' { :comma } else { :point },
   }
@@ -150,8 +167,9 @@ fn read_rows<Rule: Owned + csv.Csv>(text: Str) -> List<Row<Rule>> {
   var reader = csv.named_reader(text, separator), rows = List<Row<Rule>>()
   reader.rename_columns(name => name.trim())
   columns = csv.column_names<RowKey>() + csv.column_names<Rule>()
-  for column in columns {
-    if not reader.names.has(column) { fail MissingColumn { column } }
+  absent_columns = columns.filter(column => not reader.names.has(column))
+  for column in absent_columns {
+    if not optional_columns.has(column) { fail MissingColumn { column } }
   }
 
   while reader.next() {
@@ -166,7 +184,7 @@ fn read_rows<Rule: Owned + csv.Csv>(text: Str) -> List<Row<Rule>> {
     rows.push(Row { key, rule: reader.decode<Rule>(options), line: reader.line })
   }
 
-  rows
+  (rows, absent_columns)
 }
 
 // Text isn't a number, and a percentage can have three decimal places.

@@ -69,3 +69,44 @@ test "a life or a step of zero is refused" {
   expect rules_with(:assets, "life_years", "0", ',') is none
   expect rules_with(:rates, "round_down_to", "0", ',') is none
 }
+
+fn rules_without(columns: [Str]) -> Rules {
+  Rules.read(title => samples.sample_table_without(title, columns))
+}
+
+test "tables have all the columns for instalments, or none" {
+  expect rules_without([]).has_instalment_columns()
+  expect not rules_without(["is_irregular", "return_month", "lowers_instalment"])
+    .has_instalment_columns()
+}
+
+test "tables with only some of the columns for instalments are refused, naming a missing one" {
+  (table_title, missing, also_missing) = each(
+    ("accounts", "is_irregular", each("", "return_month", "lowers_instalment")),
+    ("rates", "return_month", each("", "lowers_instalment")),
+    ("prepayments", "lowers_instalment", ""),
+  )
+  expect rules_without([missing, also_missing]) fails BadTable { title, reason }
+    and title == table_title
+    and reason == "there's no column \"{missing}\""
+}
+
+test "a table with no rows still counts as having its column for instalments" {
+  expect Rules.read(title => {
+    if title == "prepayments" { return "name,from_year,credit,lowers_instalment,basis\n" }
+    samples.sample_table_without(title, ["is_irregular", "return_month"])
+  }) fails BadTable { title: "accounts", .. }
+}
+
+test "a return month is from 1 to 12 or blank, and the other two columns can't be blank" {
+  expect rules_with(:rates, "return_month", each("1", "12", ""), ',') is not none
+  expect rules_with(:rates, "return_month", each("0", "13"), ',') is none
+  expect rules_with(:accounts, "is_irregular", "", ',') is none
+  expect rules_with(:prepayments, "lowers_instalment", "", ',') is none
+}
+
+test "the balance sheet can't be irregular, since it's no part of the profit" {
+  expect samples.sample_rules_with([
+    ("accounts", "cash,2009,balance_sheet,,no,yes,"),
+  ]) fails BadTable { reason, .. } and reason.contains("the balance sheet can't be irregular")
+}

@@ -1,4 +1,5 @@
 // What several tests share.
+import csv
 import ./money { Amount }
 import ./accounts { Account }
 import ./rules { Rules }
@@ -23,6 +24,21 @@ pub fn sample_table(title: Str) -> Text {
   (_, bytes) =
     sample_files.first_where(((name, _)) => name == "{title}.csv") else panic("it's there")
   bytes.utf8_lossy()
+}
+
+// A sample table, less any of these columns.
+pub fn sample_table_without(title: Str, columns: [Str]) -> Text {
+  rows = csv.rows(sample_table(title), ',')
+  var writer = csv.Writer.for_programs(',')
+  for row in rows {
+    for at, cell in row {
+      if not columns.has(rows[0][at]) { writer.write_cell(cell) }
+    }
+
+    writer.end_row()
+  }
+
+  writer.take_text()
 }
 
 pub fn income(category: Str, credit: Amount) -> Account {
