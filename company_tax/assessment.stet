@@ -4,6 +4,7 @@ import time { Month, Year, YearMonth }
 import ./accounts { Account, MissingDisposal }
 import ./adjustment { Adjustment }
 import ./assets { Asset, AssetYear, BadAsset, OffSchedule }
+import ./instalments { FiledTooEarly }
 import ./losses { BadLoss, Loss, LossYear }
 import ./money { Amount, Rupiah, TooLarge }
 import ./prepayments { Prepayment, Settlement }
@@ -29,6 +30,8 @@ pub data Books {
   assets: List<Asset> = [],
   losses: List<Loss> = [],
   prepayments: List<Prepayment> = [],
+  filed: YearMonth? = none,         // The month in which this year's return is filed.
+  last_instalment: Amount? = none,  // The amount for this year's last month.
 }
 
 pub Books is Json
@@ -57,7 +60,7 @@ pub data Assessment {
 pub Assessment is Json
 
 pub fn Books.assess(self, rules: Rules) -> Assessment
-    fails NoRule | BadAsset | OffSchedule | MissingDisposal | BadLoss | TooLarge | YearOutOfRange {
+    fails NoRule | BadAsset | OffSchedule | MissingDisposal | BadLoss | TooLarge | YearOutOfRange | FiledTooEarly {
   // Nothing is guessed, and books that make sense are only refused for their size.
   claim if succeeds { can_be_assessed(self, rules) }
   claim if can_be_assessed(self, rules) { succeeds or fails TooLarge }
@@ -116,6 +119,8 @@ pub fn Books.assess(self, rules: Rules) -> Assessment
 
   year = @year
   if not (1 <= year <= 9998) { fail YearOutOfRange {} }
+  next_start = book_year_start(year + 1, @first_month)
+  if @filed is some(month) and month < next_start { fail FiledTooEarly { earliest: next_start } }
   losses.check_brought_forward(@losses, year)
   rate = rules.rates.in_force(@regime, year)
 
@@ -154,7 +159,7 @@ pub fn Books.assess(self, rules: Rules) -> Assessment
     @assets,
     rules.assets,
     book_year_start(year, @first_month),
-    book_year_start(year + 1, @first_month),
+    next_start,
   )
   proof losses.carried_losses_are_valid(loss_years, @losses_with(new_loss), rules.losses, year)
   charge = rate.charge(taxable_income, summary.turnover)
@@ -176,11 +181,13 @@ pub fn Books.assess(self, rules: Rules) -> Assessment
       assets: asset_years.filter_map(entry => entry.carried_forward()),
       losses: loss_years.filter_map(entry => entry.carried_forward()),
       prepayments: [],
+      filed: none,
+      last_instalment: none,
     },
   }
 }
 
-// Every entry has a rule in force, and every asset and loss fits the year.
+// Every entry has a rule in force, and every asset and loss fits the year, as does its filing.
 spec fn can_be_assessed(books: Books, rules: Rules) -> Bool {
   year = books.year
   1 <= year <= 9998
@@ -196,6 +203,9 @@ spec fn can_be_assessed(books: Books, rules: Rules) -> Bool {
     and losses.can_be_brought_forward(books.losses, year)
     and losses.have_rules(books.losses, rules.losses)
     and prepayments.have_rules(books.prepayments, rules.prepayments, year)
+    and (if books.filed is some(month) {
+      book_year_start(year, books.first_month).months_until(month) >= 12
+    })
 }
 
 spec fn has_its_disposal(books: Books, rules: Rules) -> Bool {
@@ -257,6 +267,7 @@ spec fn carries_what_is_left(result: Assessment, books: Books) -> Bool {
     and next.losses == result.losses.filter_map(entry => entry.carried_forward())
     and next.accounts.is_empty()
     and next.prepayments.is_empty()
+    and next.filed is none
 }
 
 fn net_amount(lines: [Adjustment]) -> Rupiah { money.total(lines, line => line.amount) }

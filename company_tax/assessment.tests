@@ -292,3 +292,16 @@ test "results on disposals that are too large to total are still noticed" {
   books = books_of(2024, [gain, gain, disposal_line("Rest", credit: 0.02), cost, cost])
   expect assess(books) fails MissingDisposal { account: "Gain" }
 }
+
+test "a return can be filed from the month after its year ends, with or without instalments" {
+  (first_month, last, earliest) = each(
+    (1, YearMonth { year: 2024, month: 12 }, YearMonth { year: 2025, month: 1 }),
+    (7, YearMonth { year: 2025, month: 6 }, YearMonth { year: 2025, month: 7 }),
+    (8, YearMonth { year: 2024, month: 7 }, YearMonth { year: 2024, month: 8 }),
+  )
+  rules = if each(true, false) { sample_rules() } else { samples.rules_without_instalments() }
+  books = Books { ..books_of(2024, []), first_month, regime: each("resident", "listed") }
+  expect Books { ..books, filed: last }.assess(rules) fails FiledTooEarly { earliest: named }
+    and named == earliest
+  expect Books { ..books, filed: earliest }.assess(rules).next_year.filed is none
+}

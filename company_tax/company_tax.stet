@@ -12,6 +12,7 @@ import ./accounts
 import ./adjustment
 import ./assessment
 import ./assets
+import ./instalments
 import ./losses
 import ./money
 import ./prepayments
@@ -54,5 +55,6 @@ pub type OffSchedule = assets.OffSchedule
 pub type MissingDisposal = accounts.MissingDisposal
 pub type BadLoss = losses.BadLoss
 pub type LossFault = losses.LossFault
+pub type FiledTooEarly = instalments.FiledTooEarly
 pub type TooLarge = money.TooLarge
 pub type YearOutOfRange = assessment.YearOutOfRange

@@ -76,8 +76,7 @@ fn rules_without(columns: [Str]) -> Rules {
 
 test "tables have all the columns for instalments, or none" {
   expect rules_without([]).has_instalment_columns()
-  expect not rules_without(["is_irregular", "return_month", "lowers_instalment"])
-    .has_instalment_columns()
+  expect not samples.rules_without_instalments().has_instalment_columns()
 }
 
 test "tables with only some of the columns for instalments are refused, naming a missing one" {

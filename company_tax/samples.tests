@@ -26,6 +26,12 @@ pub fn sample_table(title: Str) -> Text {
   bytes.utf8_lossy()
 }
 
+// The sample rules, without the columns for instalments.
+pub fn rules_without_instalments() -> Rules {
+  columns: [Str] = ["is_irregular", "lowers_instalment", "return_month"]
+  Rules.read(title => sample_table_without(title, columns))
+}
+
 // A sample table, less any of these columns.
 pub fn sample_table_without(title: Str, columns: [Str]) -> Text {
   rows = csv.rows(sample_table(title), ',')

@@ -20,6 +20,7 @@ data WrittenBooks {
   assets: List<WrittenAsset> = [],
   losses: List<WrittenEntry> = [],
   prepayments: List<WrittenEntry> = [],
+  last_instalment: WrittenAmount = zero,
 }
 
 data WrittenAccount { debit: WrittenAmount = zero, credit: WrittenAmount = zero }

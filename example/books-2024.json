@@ -26,5 +26,6 @@
     {"kind": "pph_23", "amount": 40000000},
     {"kind": "pph_25", "amount": 480000000},
     {"kind": "pph_final", "amount": 20000000}
-  ]
+  ],
+  "last_instalment": 40000000
 }

@@ -319,6 +319,7 @@ test "no amount in the books may be negative" with scenarios {
     (`"proceeds": `, "assets[2].disposal.proceeds"),
     (`2018, "amount": `, "losses[0].amount"),
     (`"pph_23", "amount": `, "prepayments[0].amount"),
+    (`"last_instalment": `, "last_instalment"),
   )
   with_tool(() => {
     expect run_command("rules -", input: example.utf8_lossy().replace(field, "{field}-"))
@@ -464,7 +465,9 @@ test "no amount in the books may have a thousands mark" (thousands: Thousands, o
       changed[at] = line.replace(value, marked)
       result = run_command("rules -", input: changed.join("\n"))
       expect result.exit_code == 1 and result.stdout == ""
-      expect result.stderr.ends_with(".{field[1..]}: {mark_reason}\n")
+      is_top_level = line.starts_with("  {field}")
+      path_end = if is_top_level { field } else { ".{field[1..]}" }
+      expect result.stderr.ends_with("{path_end}: {mark_reason}\n")
     }
   })
 }
@@ -476,5 +479,20 @@ test "a rate that's spelled Resident doesn't leave the old rate in force" with s
     write_file("rules/rates.csv", rates.replace("resident,2020", "Resident,2020"))
     expect run_command("rules -", input: example.utf8_lossy().replace("resident", regime))
       == refused(`the rates table: "Resident" differs from "resident" only in case, on line 4`)
+  })
+}
+
+test "a last instalment of 750.000 isn't taken as 750 rupiah" with scenarios {
+  amount = each("750.000", `"750.000"`)
+  with_tool(() => {
+    expect run_with(`"accounts":[],"last_instalment":` + amount)
+      == refused(`the books: "last_instalment": ` + mark_reason)
+  })
+}
+
+test "a return that's filed before its year has ended is refused" with scenarios {
+  with_tool(() => {
+    expect run_with(`"accounts":[],"first_month":10,"filed":"2024-09"`)
+      == refused("filed can't be before 2024-10, when the next book year begins")
   })
 }
