@@ -3,6 +3,7 @@ import csv
 import json { Json }
 import time { Year }
 import ./adjustment { Adjustment, AdjustmentKind }
+import ./irregular_item { IrregularItem }
 import ./money { Amount, Percent, Rupiah, TooLarge }
 import ./rule_table { NoRule, RuleTable }
 
@@ -97,6 +98,33 @@ pub fn check_no_disposal_result(accounts: [Account], rules: RuleTable<AccountRul
   }
 
   if sen != 0 { fail MissingDisposal { account: first_name else never } }
+}
+
+// Lists what each irregular account leaves in the fiscal profit, after its adjustment.
+pub fn irregular_items(
+  accounts: [Account],
+  rules: RuleTable<AccountRule>,
+  year: Year,
+) -> List<IrregularItem> {
+  var items = List<IrregularItem>()
+  for account in accounts {
+    rule = rules.in_force(account.category, year)
+    if not rule.is_irregular { continue }
+
+    adjusted_by = Entry { account, rule }.adjustments().first()?.amount else 0
+    items += irregular_item.unless_zero(account.name, account.credit - account.debit + adjusted_by)
+  }
+
+  items
+}
+
+pub fn regular_turnover(accounts: [Account], rules: RuleTable<AccountRule>, year: Year) -> Rupiah {
+  money.total(accounts, account => {
+    counts = rules.find(account.category, year) is some(rule)
+      and rule.is_turnover
+      and not rule.is_irregular
+    if counts { account.credit - account.debit } else { 0 }
+  })
 }
 
 pub spec fn gross(accounts: [Account]) -> Rupiah {

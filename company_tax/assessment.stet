@@ -4,7 +4,7 @@ import time { Month, Year, YearMonth }
 import ./accounts { Account, MissingDisposal }
 import ./adjustment { Adjustment }
 import ./assets { Asset, AssetYear, BadAsset, OffSchedule }
-import ./instalments { FiledTooEarly }
+import ./instalments { FiledTooEarly, Instalments }
 import ./losses { BadLoss, Loss, LossYear }
 import ./money { Amount, Rupiah, TooLarge }
 import ./prepayments { Prepayment, Settlement }
@@ -53,8 +53,9 @@ pub data Assessment {
   charge: Charge,
   settlement: Settlement,
   assets: List<AssetYear>,
-  losses: List<LossYear>,  // Oldest first, including this year's if there is one.
-  next_year: Books,        // Has the assets and losses that are carried, and no accounts yet.
+  losses: List<LossYear>,            // Oldest first, including this year's if there is one.
+  instalments: Instalments? = none,  // Next year's, if the tables give its regime any.
+  next_year: Books,                  // Has the balances that are carried, and no accounts yet.
 }
 
 pub Assessment is Json
@@ -163,7 +164,7 @@ pub fn Books.assess(self, rules: Rules) -> Assessment
   )
   proof losses.carried_losses_are_valid(loss_years, @losses_with(new_loss), rules.losses, year)
   charge = rate.charge(taxable_income, summary.turnover)
-  Assessment {
+  var assessed = Assessment {
     year,
     turnover: summary.turnover,
     accounting_profit: summary.profit,
@@ -185,6 +186,9 @@ pub fn Books.assess(self, rules: Rules) -> Assessment
       last_instalment: none,
     },
   }
+
+  instalments.add_to(edit assessed, self, rules)
+  assessed
 }
 
 // Every entry has a rule in force, and every asset and loss fits the year, as does its filing.

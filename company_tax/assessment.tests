@@ -46,6 +46,7 @@ test "a year goes from the accounts to the tax due" {
   expect result.next_year == Books {
     ..books_of(2025, []),
     assets: [Asset { ..truck(2024, 1), depreciated: 120_000_000 }],
+    last_instalment: 27_573_333,
   }
 }
 

@@ -3,6 +3,7 @@ import csv
 import json { Json }
 import time { YearMonth }
 import ./adjustment { Adjustment }
+import ./irregular_item { IrregularItem }
 import ./money { Amount, Percent, Rupiah }
 import ./rule_table { RuleTable }
 
@@ -330,6 +331,11 @@ pub fn adjustments(years: [AssetYear]) -> List<Adjustment> {
   }
 
   lines
+}
+
+// A taxed gain or loss on a disposal is always irregular.
+pub fn irregular_items(years: [AssetYear]) -> List<IrregularItem> {
+  years.flat_map(year => irregular_item.unless_zero(year.asset.id, year.taxed_gain))
 }
 
 // Returns the asset as next year begins, or none if it was disposed of.

@@ -13,6 +13,7 @@ import ./adjustment
 import ./assessment
 import ./assets
 import ./instalments
+import ./irregular_item
 import ./losses
 import ./money
 import ./prepayments
@@ -45,6 +46,8 @@ pub type Charge = rates.Charge
 pub type Settlement = prepayments.Settlement
 pub type Credit = prepayments.Credit
 pub type Creditability = prepayments.Creditability
+pub type Instalments = instalments.Instalments
+pub type IrregularItem = irregular_item.IrregularItem
 
 // The failures. Each prints as a sentence for the user.
 pub type BadTable = rule_table.BadTable

@@ -190,6 +190,13 @@ pub fn LossYear.carried_forward(self) -> Loss? {
   Loss { ..@loss, amount: @carried }
 }
 
+// Returns how much of the profit these losses cover. Their own total may be too large to hold.
+pub fn total_up_to(losses: [Loss], profit: Amount) -> Amount {
+  var left = profit
+  for loss in losses { left -= min(loss.amount, left) }
+  profit - left
+}
+
 pub proof fn carried_losses_are_valid(
   entries: [LossYear],
   losses: [Loss],

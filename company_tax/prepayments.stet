@@ -63,6 +63,18 @@ pub fn settle(
   Settlement { credits, due: max(balance, 0), overpaid: max(-balance, 0) }
 }
 
+// Adds up what was credited for the prepayments that lower next year's instalments.
+pub fn lowering_instalments(
+  credits: [Credit],
+  rules: RuleTable<PrepaymentRule>,
+  year: Year,
+) -> Amount {
+  money.total(credits, line => {
+    counts = rules.find(line.prepayment.kind, year)?.lowers_instalment == true
+    if counts { line.credited } else { 0 }
+  })
+}
+
 // Each prepayment is credited once, and only a refundable one can come back as an overpayment.
 // Nobody is asked for tax that their creditable prepayments cover.
 pub spec fn is_fair_settlement(
