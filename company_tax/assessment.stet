@@ -187,7 +187,7 @@ pub fn Books.assess(self, rules: Rules) -> Assessment
     },
   }
 
-  instalments.add_to(edit assessed, self, rules)
+  instalments.add_to(edit assessed, self, rules, next_start)
   assessed
 }
 

@@ -47,6 +47,7 @@ pub type Settlement = prepayments.Settlement
 pub type Credit = prepayments.Credit
 pub type Creditability = prepayments.Creditability
 pub type Instalments = instalments.Instalments
+pub type Instalment = instalments.Instalment
 pub type IrregularItem = irregular_item.IrregularItem
 
 // The failures. Each prints as a sentence for the user.

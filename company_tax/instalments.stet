@@ -1,6 +1,6 @@
 // Works out next year's monthly instalments (Article 25 of the Income Tax Law).
 import json { Json }
-import time { YearMonth }
+import time { Month, YearMonth }
 import ./accounts
 import ./assessment { Assessment, Books }
 import ./assets
@@ -20,9 +20,14 @@ pub data Instalments {
   tax: Amount,       // The projected tax.
   credits: Amount,   // Their whole sum, even if it's more than the tax.
   monthly: Amount,
+  months: List<Instalment>,  // The twelve of the next book year.
 }
 
 pub Instalments is Json
+
+// The amount is none if it isn't known.
+pub data Instalment { month: YearMonth, amount: Amount? }
+pub Instalment is Json { writes_null = true }
 
 // A return can't be filed before its year has ended.
 pub data FiledTooEarly { earliest: YearMonth }
@@ -33,12 +38,15 @@ FiledTooEarly is Shown {
   }
 }
 
-// Adds the instalments, if there are any, to the assessment of these books.
-pub fn add_to(edit this_year: Assessment, books: Books, rules: Rules) {
+// Adds the instalments, if there are any, to the assessment of these books. The next book year
+// begins with `start`.
+pub fn add_to(edit this_year: Assessment, books: Books, rules: Rules, start: YearMonth) {
   next_rate = rules.rates.in_force(books.regime, this_year.next_year.year)
-  if next_rate.return_month is none { return }
+  return_month = next_rate.return_month else return
+  last = start.plus_months(11) else return
 
-  plan = work_out(this_year, books, rules, next_rate)
+  var plan = work_out(this_year, books, rules, next_rate)
+  plan.months = schedule(books, start, last, return_month, plan.monthly)
   this_year.next_year.last_instalment = plan.monthly
   this_year.instalments = plan
 }
@@ -67,7 +75,23 @@ fn work_out(this_year: Assessment, books: Books, rules: Rules, next_rate: RateRu
     tax,
     credits,
     monthly,
+    months: [],
   }
+}
+
+// The new instalment starts when the return is filed, or when it's due if that's earlier.
+fn schedule(
+  books: Books,
+  start: YearMonth,
+  last: YearMonth,
+  return_month: Month,
+  monthly: Amount,
+) -> List<Instalment> {
+  start.through(last).map(month => {
+    is_due = start.months_until(month) + 1 >= return_month
+    is_filed = books.filed is some(filed) and filed <= month
+    Instalment { month, amount: if is_due or is_filed { monthly } else { books.last_instalment } }
+  })
 }
 
 // Rounds down to whole rupiah.

@@ -176,3 +176,38 @@ test "a regular profit that doesn't fit is refused, but only if there are instal
   expect larger.assess(rules) fails TooLarge {}
   expect Books { ..larger, regime: "listed" }.assess(rules).fiscal_profit == 0.01
 }
+
+fn month_of(written: Str) -> YearMonth { YearMonth.parse(written) else panic("it's a month") }
+
+test "the new instalment starts when the return is filed, or when it's due if that's earlier" {
+  (filed, old_months) = each(
+    ("2024-10", 0),
+    ("2024-11", 1),
+    ("2025-01", 3),
+    ("2025-06", 3),
+    ("2026-02", 3),
+    ("left out", 3),
+  )
+  last_instalment: Amount? = if each(true, false) { 5_000_000 } else { none }
+  books = Books { ..usual_books(), first_month: 10, filed: YearMonth.parse(filed), last_instalment }
+
+  months = plan_of(books).months
+  expect months.map(entry => entry.month) == month_of("2024-10").through(month_of("2025-09"))
+  expect months[..old_months].all(entry => entry.amount == last_instalment)
+  expect months[old_months..].all(entry => entry.amount == 183_333_333)
+}
+
+test "the return month is next year's, and may be any month of the book year" {
+  return_month = each(1..=12)
+  rules = sample_rules_with([("rates", "resident,2025,22,1000,0,0,0,{return_month},")])
+  months = plan_of(Books { ..usual_books(), first_month: each(1, 7, 8) }, rules).months
+  expect months.size == 12 and months.count(entry => entry.amount is none) == return_month - 1
+}
+
+test "the last tax year is still assessed if its schedule would run past 9999" {
+  first_month = each(1..=12)
+  result = Books { ..usual_books(9998), first_month }.assess(sample_rules())
+  expect result.charge.tax == 2_200_000_000
+  expect (result.instalments is none) == (2 <= first_month <= 7)
+  expect (result.next_year.last_instalment is none) == (result.instalments is none)
+}

@@ -496,3 +496,36 @@ test "a return that's filed before its year has ended is refused" with scenarios
       == refused("filed can't be before 2024-10, when the next book year begins")
   })
 }
+
+fn example_instalments(first_quarter: Str) -> Text {
+  var months = List<Text>()
+  for month in 1..=12 {
+    amount = if month <= 3 { first_quarter } else { "57344483.00" }
+    months.push(`{"month":"2025-` + month.zero_pad(2) + `","amount":` + amount + "}")
+  }
+
+  json.pretty(
+    `{"irregular":[{"subject":"Van","amount":-10000000.00}],"regular_profit":3597499999.81,`
+      + `"losses":0.00,"income":3597499000.00,"turnover":30000000000.00,"tax":728133797.00,`
+      + `"credits":40000000.00,"monthly":57344483.00,"months":[`
+      + months.join(",")
+      + "]}"
+  )
+}
+
+fn example_without_last_instalment() -> Text {
+  example.utf8_lossy().replace(",\n  \"last_instalment\": 40000000", "")
+}
+
+test "the example's instalments are in its JSON, with null for a month that isn't known"
+    with scenarios {
+  (input, first_quarter) =
+    each((example.utf8_lossy(), "40000000.00"), (example_without_last_instalment(), "null"))
+  with_tool(() => {
+    result = json.parse(run_command("rules - --print json", input: input).stdout)
+    expect json.pretty(result.at("instalments").json()) == example_instalments(first_quarter)
+    expect result.at("settlement").at("due").json() == "89324997.00"
+    expect run_command("rules - --print next-year", input: input).stdout
+      .ends_with("\"last_instalment\": 57344483.00\n}\n")
+  })
+}
