@@ -4,7 +4,7 @@ import time { Month, Year, YearMonth }
 import ./accounts { Account, MissingDisposal }
 import ./adjustment { Adjustment }
 import ./assets { Asset, AssetYear, BadAsset, OffSchedule }
-import ./instalments { FiledTooEarly, Instalments }
+import ./instalments { FiledTooEarly, Instalments, NoInstalments }
 import ./losses { BadLoss, Loss, LossYear }
 import ./money { Amount, Rupiah, TooLarge }
 import ./prepayments { Prepayment, Settlement }
@@ -55,10 +55,12 @@ pub data Assessment {
   assets: List<AssetYear>,
   losses: List<LossYear>,            // Oldest first, including this year's if there is one.
   instalments: Instalments? = none,  // Next year's, if the tables give its regime any.
-  next_year: Books,                  // Has the balances that are carried, and no accounts yet.
+  // This is none too if the tables have no columns for instalments.
+  why_no_instalments: NoInstalments? = none,
+  next_year: Books,  // Has the balances that are carried, and no accounts yet.
 }
 
-pub Assessment is Json
+pub Assessment is Json { skip why_no_instalments }
 
 pub fn Books.assess(self, rules: Rules) -> Assessment
     fails NoRule | BadAsset | OffSchedule | MissingDisposal | BadLoss | TooLarge | YearOutOfRange | FiledTooEarly {

@@ -48,6 +48,7 @@ pub type Credit = prepayments.Credit
 pub type Creditability = prepayments.Creditability
 pub type Instalments = instalments.Instalments
 pub type Instalment = instalments.Instalment
+pub type NoInstalments = instalments.NoInstalments
 pub type IrregularItem = irregular_item.IrregularItem
 
 // The failures. Each prints as a sentence for the user.

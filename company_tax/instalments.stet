@@ -29,6 +29,11 @@ pub Instalments is Json
 pub data Instalment { month: YearMonth, amount: Amount? }
 pub Instalment is Json { writes_null = true }
 
+pub table NoInstalments | message: Str {
+  no_return_month       | "the regime's row for next year has no return_month"
+  past_last_month       | "the next book year ends after 9999"
+}
+
 // A return can't be filed before its year has ended.
 pub data FiledTooEarly { earliest: YearMonth }
 
@@ -41,9 +46,18 @@ FiledTooEarly is Shown {
 // Adds the instalments, if there are any, to the assessment of these books. The next book year
 // begins with `start`.
 pub fn add_to(edit this_year: Assessment, books: Books, rules: Rules, start: YearMonth) {
+  if not rules.has_instalment_columns() { return }
+
   next_rate = rules.rates.in_force(books.regime, this_year.next_year.year)
-  return_month = next_rate.return_month else return
-  last = start.plus_months(11) else return
+  return_month = next_rate.return_month else {
+    this_year.why_no_instalments = :no_return_month
+    return
+  }
+
+  last = start.plus_months(11) else {
+    this_year.why_no_instalments = :past_last_month
+    return
+  }
 
   var plan = work_out(this_year, books, rules, next_rate)
   plan.months = schedule(books, start, last, return_month, plan.monthly)

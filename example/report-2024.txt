@@ -31,3 +31,31 @@ Van (disposed of)    240,000,000.00   90,000,000.00   15,000,000.00    135,000,0
 Loss                                         Amount            Used         Expired  Carried
 2018, standard, usable through 2023  200,000,000.00            0.00  200,000,000.00     0.00
 2020, standard, usable through 2025  577,000,000.00  577,000,000.00            0.00     0.00
+
+Instalments for tax year 2025
+
+This year's fiscal profit                        3,587,499,999.81
+  Irregular loss left out: Van                      10,000,000.00
+Regular profit                                   3,597,499,999.81
+  Rounding down                                           -999.81
+Projected income                                 3,597,499,000.00
+
+Projected tax, on turnover of 30,000,000,000.00    728,133,797.00
+  This year's credits that lower the instalment    -40,000,000.00
+  Rounding down                                             -1.00
+Twelve instalments                                 688,133,796.00
+New instalment                                      57,344,483.00
+
+Month       Instalment
+2025-01  40,000,000.00
+2025-02  40,000,000.00
+2025-03  40,000,000.00
+2025-04  57,344,483.00
+2025-05  57,344,483.00
+2025-06  57,344,483.00
+2025-07  57,344,483.00
+2025-08  57,344,483.00
+2025-09  57,344,483.00
+2025-10  57,344,483.00
+2025-11  57,344,483.00
+2025-12  57,344,483.00

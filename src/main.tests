@@ -22,6 +22,9 @@ fn run_with(fields: Str) -> CommandResult {
   run_command("rules -", input: `{"year":2024,"regime":"resident",` + fields + "}")
 }
 
+// Returns a report without the instalments that it ends with.
+fn this_years_part(printed: Str) -> Text { printed.cut_text("\nInstalments for tax year").0 }
+
 test "the example's report" with scenarios {
   with_tool(() => {
     expect run_command("rules books.json") == CommandResult { stdout: example_report.utf8_lossy() }
@@ -48,6 +51,31 @@ test "a report of a loss and an overpayment" with scenarios {
       Loss                                 Amount  Used  Expired  Carried
       2024, standard, usable through 2029  500.00  0.00     0.00   500.00
 
+      Instalments for tax year 2025
+
+      This year's fiscal profit           -500.00
+      Regular profit                      -500.00
+        Raised to zero                     500.00
+      Projected income                       0.00
+
+      Projected tax, on turnover of 0.00     0.00
+      Twelve instalments                     0.00
+      New instalment                         0.00
+
+      Month    Instalment
+      2025-01   not known
+      2025-02   not known
+      2025-03   not known
+      2025-04        0.00
+      2025-05        0.00
+      2025-06        0.00
+      2025-07        0.00
+      2025-08        0.00
+      2025-09        0.00
+      2025-10        0.00
+      2025-11        0.00
+      2025-12        0.00
+
       """
   })
 }
@@ -56,10 +84,11 @@ test "the list of losses shows when a longer period has carried on" with scenari
   with_tool(() => {
     accounts = `"accounts":[{"name":"Wages","category":"deductible_expense","debit":100000000}]`
     losses = `"new_loss_kind":"extended","losses":[{"year":2022,"amount":50000000}]`
-    expect run_with("{accounts},{losses}").stdout.lines().last_items(2).join("\n") == """
-      2022, standard, usable through 2027   50,000,000.00  0.00     0.00   50,000,000.00
-      2024, extended, usable through 2034  100,000,000.00  0.00     0.00  100,000,000.00
-      """
+    expect this_years_part(run_with("{accounts},{losses}").stdout).lines().last_items(2).join("\n")
+      == """
+        2022, standard, usable through 2027   50,000,000.00  0.00     0.00   50,000,000.00
+        2024, extended, usable through 2034  100,000,000.00  0.00     0.00  100,000,000.00
+        """
   })
 }
 
@@ -139,7 +168,11 @@ data Figures {
   old_loss: u32,
   recent_loss: u32,
   foreign_tax: u32,
+  withheld: u32,
   installments: u32,
+  prize: u32,
+  loss_on_shares: u32,
+  last_instalment: u32?,
 }
 
 fn sen(units: u32) -> Amount { Rupiah.units(units) }
@@ -169,6 +202,8 @@ fn Figures.books(self) -> Books {
       Account { name: "Interest", category: "deposit_interest", credit: sen(@interest) },
       Account { name: "Dividends", category: "exempt_dividends", credit: sen(@dividends) },
       Account { name: "Wear", category: "book_depreciation", debit: sen(@book_depreciation) },
+      Account { name: "Prize", category: "irregular_income", credit: sen(@prize) },
+      Account { name: "Shares", category: "other_disposal_result", debit: sen(@loss_on_shares) },
     ],
     assets: [van],
     losses: [
@@ -177,8 +212,10 @@ fn Figures.books(self) -> Books {
     ],
     prepayments: [
       Prepayment { kind: "pph_24", amount: sen(@foreign_tax) },
+      Prepayment { kind: "pph_23", amount: sen(@withheld) },
       Prepayment { kind: "pph_25", amount: sen(@installments) },
     ],
+    last_instalment: @last_instalment.map(sen),
   }
 }
 
@@ -245,6 +282,30 @@ test "a report adds up as it's printed, and has the library's figures" (figures:
   }
 }
 
+test "the instalments' steps add up as they're printed, and have the library's figures" (
+  figures: Figures,
+) {
+  result = assessed_by_the_library(figures.books())
+  plan = result.instalments else panic("a resident has instalments")
+  printed = render(result, :report)
+  expect added_up_from("This year's fiscal profit", printed) == plan.regular_profit
+  expect added_up_from("Regular profit", printed) == plan.income
+  expect added_up_from("Projected tax", printed) == plan.monthly * 12
+
+  expect amounts_beside("This year's fiscal profit", printed) == [result.fiscal_profit]
+  expect amounts_beside("  Irregular", printed) == plan.irregular.map(item => -item.amount)
+  expect amounts_beside("Regular profit", printed) == [plan.regular_profit]
+  expect amounts_beside("  Losses carried", printed).sum() == -plan.losses
+  expect amounts_beside("Projected income", printed) == [plan.income]
+  expect amounts_beside("Projected tax", printed) == [plan.tax]
+  expect amounts_beside("  This year's credits", printed).sum() == -plan.credits
+  expect amounts_beside("Twelve instalments", printed) == [plan.monthly * 12]
+  expect amounts_beside("New instalment", printed) == [plan.monthly]
+  for entry in plan.months {
+    expect amounts_beside("{entry.month}", printed).first() == entry.amount
+  }
+}
+
 test "one very long name doesn't pad every line of the report" {
   gift = Account { name: "Gift", category: "donations", debit: 1 }
   accounts = List.filled(100, gift) + [Account { ..gift, name: "x".repeat(10_000) }]
@@ -257,6 +318,10 @@ type Repeats = Int where 1 <= it <= 300
 fn report_with_names(figures: Figures, name: Str) -> Text {
   var result = assessed_by_the_library(figures.books())
   for edit line in result.adjustments { line.subject = name }
+  if edit result.instalments is some(plan) {
+    for edit item in plan.irregular { item.subject = name }
+  }
+
   result.assets[0].asset.id = name
   result.losses[0].loss.kind = name
   result.settlement.credits[0].prepayment.kind = name
@@ -294,7 +359,8 @@ test "a long label is wrapped, and keeps its figure even if it's blank" {
 
   books = Books { year: 2024, regime: "resident", accounts, assets: [asset] }
   printed = render(assessed_by_the_library(books), :report)
-  lines = printed.lines()
+  this_year = this_years_part(printed)
+  lines = this_year.lines()
   expect lines[2..6].join("\n") == """
     Accounting profit                                                         -5.00
       Disallowed expense: Gifts to the village festival, the school's sports   5.00  Art. 9(1)g
@@ -528,4 +594,28 @@ test "the example's instalments are in its JSON, with null for a month that isn'
     expect run_command("rules - --print next-year", input: input).stdout
       .ends_with("\"last_instalment\": 57344483.00\n}\n")
   })
+}
+
+test "a listed company has no instalments, and its report says so" with scenarios {
+  input = """
+    \{"year":2024,"regime":"listed","last_instalment":5000000,"accounts":[
+      \{"name":"Sales","category":"revenue","credit":60000000000},
+      \{"name":"Costs","category":"deductible_expense","debit":50000000000}]}
+    """
+  with_tool(() => {
+    printed = run_command("rules -", input: input).stdout
+    expect amounts_beside("Tax due", printed) == [1_900_000_000]
+    expect printed.lines().last()
+      == "No instalments were worked out for 2025, since "
+        + "the regime's row for next year has no return_month."
+
+    written = run_command("rules - --print {each("json", "next-year")}", input: input).stdout
+    expect written.contains("listed") and not written.contains("instalment")
+  })
+}
+
+test "the report says why a schedule past 9999 is missing" {
+  books = Books { year: 9998, first_month: 2, regime: "resident", accounts: [] }
+  expect render(assessed_by_the_library(books), :report).lines().last()
+    == "No instalments were worked out for 9999, since the next book year ends after 9999."
 }

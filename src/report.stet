@@ -1,5 +1,5 @@
 // Lays an assessment out for a person to read.
-import company_tax { Adjustment, Assessment, Asset, Rupiah }
+import company_tax { Adjustment, Assessment, Asset, Instalments, Rupiah }
 import unicode
 import unicode/wrapping
 
@@ -12,6 +12,7 @@ pub fn render(assessment: Assessment) -> Text {
     lay_out(reconciliation(assessment) + payment(assessment), [:left, :right]),
     asset_schedule(assessment),
     loss_schedule(assessment),
+    next_instalments(assessment),
   ]
 
   sections.filter(section => not section.is_empty()).join("\n")
@@ -98,6 +99,64 @@ fn loss_schedule(assessment: Assessment) -> Text {
   })
 
   schedule(["Loss", "Amount", "Used", "Expired", "Carried"], rows)
+}
+
+// Returns nothing if the tables have no columns for instalments.
+fn next_instalments(assessment: Assessment) -> Text {
+  year = assessment.next_year.year
+  if assessment.why_no_instalments is some(reason) {
+    return "No instalments were worked out for {year}, since {reason.message}.\n"
+  }
+
+  plan = assessment.instalments else return ""
+  steps = projected_income(assessment.fiscal_profit, plan) + new_instalment(plan)
+  months: List<List<Text>> = plan.months.map(entry => [
+    "{entry.month}",
+    entry.amount.map(amount => figure(amount)) else "not known",
+  ])
+
+  sections = [
+    "Instalments for tax year {year}\n",
+    lay_out(steps, [:left, :right]),
+    schedule(["Month", "Instalment"], months),
+  ]
+
+  sections.join("\n")
+}
+
+fn row_unless_zero(label: Str, amount: Rupiah) -> List<List<Text>> {
+  if amount == 0 { [] } else { [detail_row(label, amount)] }
+}
+
+fn projected_income(fiscal_profit: Rupiah, plan: Instalments) -> List<List<Text>> {
+  var rows: List<List<Text>> = [total_row("This year's fiscal profit", fiscal_profit)]
+  for item in plan.irregular {
+    kind = if item.amount < 0 { "loss" } else { "gain" }
+    rows.push(detail_row("Irregular {kind} left out: {item.subject}", -item.amount))
+  }
+
+  profit = max(plan.regular_profit, 0)
+  rows.push(total_row("Regular profit", plan.regular_profit))
+  rows += row_unless_zero("Raised to zero", profit - plan.regular_profit)
+  rows += row_unless_zero("Losses carried into next year", -plan.losses)
+  rows += row_unless_zero("Rounding down", plan.income - (profit - plan.losses))
+  rows.push(total_row("Projected income", plan.income))
+  rows
+}
+
+fn new_instalment(plan: Instalments) -> List<List<Text>> {
+  var rows: List<List<Text>> = [
+    [],
+    total_row("Projected tax, on turnover of {figure(plan.turnover)}", plan.tax),
+  ]
+
+  rest = max(plan.tax - plan.credits, 0)
+  rows += row_unless_zero("This year's credits that lower the instalment", -plan.credits)
+  rows += row_unless_zero("Raised to zero", rest - (plan.tax - plan.credits))
+  rows += row_unless_zero("Rounding down", plan.monthly * 12 - rest)
+  rows.push(total_row("Twelve instalments", plan.monthly * 12))
+  rows.push(total_row("New instalment", plan.monthly))
+  rows
 }
 
 fn schedule_row(label: Str, amounts: [company_tax.Amount]) -> List<Text> {
