@@ -71,6 +71,9 @@ fn work_out(this_year: Assessment, books: Books, rules: Rules, next_rate: RateRu
   regular_profit = this_year.fiscal_profit.checked_sub(money.total(irregular, item => item.amount))
     else fail TooLarge {}
 
+  // Like a fiscal loss, a regular one has to fit as a positive amount.
+  if Rupiah(0).checked_sub(regular_profit) is none { fail TooLarge {} }
+
   profit = max(regular_profit, 0)
   taken_off = losses.total_up_to(this_year.next_year.losses, profit)
   income = profit - taken_off - next_rate.rounded_off(profit - taken_off)

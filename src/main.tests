@@ -619,3 +619,15 @@ test "the report says why a schedule past 9999 is missing" {
   expect render(assessed_by_the_library(books), :report).lines().last()
     == "No instalments were worked out for 9999, since the next book year ends after 9999."
 }
+
+test "the largest regular loss is reported, and one sen more is refused" with scenarios {
+  largest = `{"name":"Costs","category":"deductible_expense","debit":92233720368547758.07}`
+  fee = `{"name":"Fee","category":"deductible_expense","debit":0.01}`
+  prize = `{"name":"Prize","category":"irregular_income","credit":0.01}`
+  with_tool(() => {
+    printed = run_with(`"accounts":[` + "{largest},{prize}]").stdout
+    expect amounts_beside("  Raised to zero", printed) == [92_233_720_368_547_758.07]
+    expect run_with(`"accounts":[` + "{largest},{fee},{prize}]")
+      == refused("the amounts add up to more than 92 quadrillion rupiah")
+  })
+}
