@@ -4,6 +4,7 @@ import time { Month, YearMonth }
 import ./accounts { Account, MissingDisposal }
 import ./assessment { Books }
 import ./assets { Asset, Disposal, Method, OffSchedule }
+import ./instalments { Instalments }
 import ./money { Rupiah }
 import ./prepayments { Prepayment }
 import ./rules as rule_set { Rules }
@@ -18,6 +19,9 @@ fn Company.rules(self) -> Rules {
     rows.push(("losses", "standard,2017,2,"))
     rows.push(("assets", "group_1,2019,5,20,40,no,"))
     rows.push(("prepayments", "pph_24,2021,refundable,yes,"))
+    rows.push(("prepayments", "pph_23,2018,refundable,no,"))
+    rows.push(("accounts", "irregular_income,2024,ordinary,,yes,no,"))
+    rows.push(("rates", "listed,2023,19,1000,0,0,0,6,"))
   }
 
   samples.sample_rules_with(rows)
@@ -39,6 +43,7 @@ fn Figure.rupiah(self) -> Rupiah { Rupiah.units(@in_sen()) }
 type Class = group_1 | group_3
 data Purchase { cost: Figure, position: Month, class: Class, method: Method }
 data Sale { proceeds: Figure, book_gain: Figure, position: Month }
+data Filing { position: Month, is_a_year_late: Bool }
 
 data Events {
   revenue: Figure,
@@ -48,17 +53,37 @@ data Events {
   interest: Figure,
   book_depreciation: Figure,
   land_gain: Figure,
+  prize: Figure,
+  loss_on_shares: Figure,
   installments: Figure,
   foreign_tax: Figure,
+  withheld: u32,  // These two are in sen, and small enough to leave an instalment.
+  withheld_on_prize: u32,
   purchase: Purchase?,
   sale: Sale?,  // Of the oldest asset from an earlier year, if there is one.
   is_loss_extended: Bool,
+  filing: Filing?,
 }
 
 data ModelAsset { purchase: Purchase, value: Int, life_months: Int, months_used: Int }
 data ModelLoss { last_year: Int, left: Int }
-data Outcome { taxable: Int, tax: Int, balance: Int, asset_values: List<Int>, losses: List<Int> }
-type Model { company: Company, assets: List<ModelAsset> = [], losses: List<ModelLoss> = [] }
+data Projection { regular_profit: Int, tax: Int, credits: Int, months: List<(YearMonth, Int?)> }
+
+data Outcome {
+  taxable: Int,
+  tax: Int,
+  balance: Int,
+  asset_values: List<Int>,
+  losses: List<Int>,
+  projection: Projection?,
+}
+
+type Model {
+  company: Company,
+  assets: List<ModelAsset> = [],
+  losses: List<ModelLoss> = [],
+  instalment: Int? = none,  // What the company is paying each month.
+}
 
 fn nearest(numerator: i128, denominator: i128) -> Int {
   Int((2 * numerator + denominator) / (2 * denominator))
@@ -83,13 +108,13 @@ fn Company.life_months(self, year: Int, purchase: Purchase) -> Int {
   if @has_reforms and @month(year, purchase.position).year >= 2019 { 60 } else { 48 }
 }
 
-fn Model.asset_deductions(edit self, year: Int, events: Events) -> Int {
-  var deductions = 0
-
-  // All of a sold asset's value is deducted, however that's split between depreciation and the
-  // sale.
+// Returns the year's depreciation, and the gain on its sale.
+fn Model.run_assets(edit self, year: Int, events: Events) -> (Int, Int) {
+  var deductions = 0, gain = 0
   if events.sale is some(sale) and not @assets.is_empty() {
-    deductions += @assets.remove(0).value - sale.proceeds.in_sen()
+    var sold = @assets.remove(0)
+    deductions += sold.depreciate(sale.position - 1)
+    gain = sale.proceeds.in_sen() - sold.value
   }
 
   for edit asset in @assets { deductions += asset.depreciate(12) }
@@ -100,7 +125,7 @@ fn Model.asset_deductions(edit self, year: Int, events: Events) -> Int {
     @assets.push(asset)
   }
 
-  deductions
+  (deductions, gain)
 }
 
 fn Company.tax(self, year: Int, taxable: Int, turnover: Int) -> Int {
@@ -118,11 +143,44 @@ fn Company.tax(self, year: Int, taxable: Int, turnover: Int) -> Int {
   (nearest(taxable * percent, 100) - nearest(nearest(relieved * percent, 100), 2)) / 100 * 100
 }
 
+// Goes through the months of the year that follows, once this one's losses have been carried.
+fn Model.project(
+  edit self,
+  year: Int,
+  events: Events,
+  regular_profit: Int,
+  turnover: Int,
+  credits: Int,
+) -> Projection? {
+  if @company.is_listed and not (@company.has_reforms and year >= 2022) { return none }
+
+  income = max(regular_profit - @losses.sum(loss => loss.left), 0) / 100_000 * 100_000
+  tax = @company.tax(year + 1, income, turnover)
+  var switch = if @company.is_listed { 6 } else { 4 }
+  if events.filing is some(filing) and not filing.is_a_year_late {
+    switch = min(switch, filing.position)
+  }
+
+  var months = List<(YearMonth, Int?)>()
+  for position in 1..=12 {
+    if position == switch { @instalment = max(tax - credits, 0) / 1_200 * 100 }
+    months.push((@company.month(year + 1, position), @instalment))
+  }
+
+  Projection { regular_profit, tax, credits, months }
+}
+
 fn Model.run(edit self, year: Int, events: Events) -> Outcome {
   phones = events.phones.in_sen()
   deductible_phones = if year < 2022 { phones / 2 } else { phones }
-  var income = events.revenue.in_sen() - events.costs.in_sen() - deductible_phones
-  income -= @asset_deductions(year, events)
+  (depreciation, gain) = @run_assets(year, events)
+  prize = events.prize.in_sen()
+  one_off_prize = if @company.has_reforms and year >= 2024 { 0 } else { prize }
+  regular_sales = events.revenue.in_sen() + prize - one_off_prize
+  regular_turnover = regular_sales + events.interest.in_sen()
+  regular_profit = regular_sales - events.costs.in_sen() - deductible_phones - depreciation
+
+  var income = regular_profit + one_off_prize + gain - events.loss_on_shares.in_sen()
   if income < 0 {
     usual_years = if @company.has_reforms and year >= 2017 { 2 } else { 5 }
     @losses.push(ModelLoss {
@@ -141,15 +199,28 @@ fn Model.run(edit self, year: Int, events: Events) -> Outcome {
 
   @losses.retain(loss => loss.left > 0 and loss.last_year > year)
   taxable = income / 100_000 * 100_000
-  tax = @company.tax(year, taxable, events.revenue.in_sen() + events.interest.in_sen())
+  tax = @company.tax(year, taxable, regular_turnover + one_off_prize)
   var balance = tax - events.foreign_tax.in_sen()
   if not (@company.has_reforms and year >= 2021) { balance = max(balance, 0) }
+
+  var credits = tax - balance
+  if not (@company.has_reforms and year >= 2018) { credits += events.withheld }
   Outcome {
     taxable,
     tax,
-    balance: balance - events.installments.in_sen(),
+    balance: balance - events.installments.in_sen() - events.withheld - events.withheld_on_prize,
     asset_values: @assets.map(asset => asset.value),
     losses: @losses.map(loss => loss.left),
+    projection: @project(year, events, regular_profit, regular_turnover, credits),
+  }
+}
+
+fn projection_of(plan: Instalments) -> Projection {
+  Projection {
+    regular_profit: plan.regular_profit.units,
+    tax: plan.tax.units,
+    credits: plan.credits.units,
+    months: plan.months.map(entry => (entry.month, entry.amount?.units)),
   }
 }
 
@@ -158,6 +229,8 @@ fn enter(edit books: Books, company: Company, events: Events) {
     samples.income("revenue", events.revenue.rupiah()),
     samples.income("deposit_interest", events.interest.rupiah()),
     samples.income("land_sale_result", events.land_gain.rupiah()),
+    samples.income("irregular_income", events.prize.rupiah()),
+    samples.expense("other_disposal_result", events.loss_on_shares.rupiah()),
     samples.expense("deductible_expense", events.costs.rupiah()),
     samples.expense("donations", events.donations.rupiah()),
     samples.expense("employee_phones", events.phones.rupiah()),
@@ -166,9 +239,16 @@ fn enter(edit books: Books, company: Company, events: Events) {
   books.prepayments = [
     Prepayment { kind: "pph_25", amount: events.installments.rupiah() },
     Prepayment { kind: "pph_24", amount: events.foreign_tax.rupiah() },
+    Prepayment { kind: "pph_23", amount: Rupiah.units(events.withheld) },
+    Prepayment { kind: "pph_23_irregular", amount: Rupiah.units(events.withheld_on_prize) },
   ]
   books.new_loss_kind = if events.is_loss_extended { "extended" } else { "standard" }
   books.losses.reverse()  // Their order in the books mustn't matter.
+
+  if events.filing is some(filing) {
+    books.filed =
+      company.month(books.year + if filing.is_a_year_late { 2 } else { 1 }, filing.position)
+  }
 
   if events.sale is some(sale) and not books.assets.is_empty() {
     month = company.month(books.year, sale.position)
@@ -220,6 +300,7 @@ test "twelve years of a company agree with the model" (company: Company, history
       balance: result.settlement.due.units - result.settlement.overpaid.units,
       asset_values: books.assets.map(asset => asset.cost.units - asset.depreciated.units),
       losses: books.losses.map(loss => loss.amount.units),
+      projection: result.instalments.map(projection_of),
     }
 
     expect actual == model.run(2014 + elapsed, events)
