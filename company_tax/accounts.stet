@@ -62,6 +62,12 @@ pub fn summarize(accounts: [Account], rules: RuleTable<AccountRule>, year: Year)
     -gross(accounts) <= result.adjustments.sum(line => line.amount) <= gross(accounts)
   }
 
+  claim if succeeds {
+    -gross(accounts)
+      <= result.profit + result.adjustments.sum(line => line.amount)
+      <= gross(accounts)
+  }
+
   entries = accounts.map(account => Entry { account, rule: rules.in_force(account.category, year) })
   proof flat_map_same(
     entries,
@@ -106,8 +112,17 @@ pub fn irregular_items(
   rules: RuleTable<AccountRule>,
   year: Year,
 ) -> List<IrregularItem> {
+  claim succeeds == have_rules(accounts, rules, year)
+  claim if succeeds { result == irregular_items_of(accounts, rules, year) }
+  claim if succeeds {
+    -gross(accounts) <= result.sum(item => item.amount) <= gross(accounts)
+  }
+
   var items = List<IrregularItem>()
-  for account in accounts {
+  for at, account in accounts {
+    invariant items == irregular_items_of(accounts[..at], rules, year)
+    invariant -gross(accounts[..at]) <= items.sum(item => item.amount) <= gross(accounts[..at])
+
     rule = rules.in_force(account.category, year)
     if not rule.is_irregular { continue }
 
@@ -119,6 +134,10 @@ pub fn irregular_items(
 }
 
 pub fn regular_turnover(accounts: [Account], rules: RuleTable<AccountRule>, year: Year) -> Rupiah {
+  claim if succeeds { result == regular_turnover_of(accounts, rules, year) }
+  claim if gross(accounts) <= money.safe_total { succeeds }
+
+  proof regular_turnover_is_within_gross(accounts, rules, year)
   money.total(accounts, account => {
     counts = rules.find(account.category, year) is some(rule)
       and rule.is_turnover
@@ -148,6 +167,33 @@ pub spec fn turnover_of(accounts: [Account], rules: RuleTable<AccountRule>, year
     counts = rules.find(account.category, year) is some(rule) and rule.is_turnover
     if counts { account.credit - account.debit } else { 0 }
   })
+}
+
+pub spec fn regular_turnover_of(
+  accounts: [Account],
+  rules: RuleTable<AccountRule>,
+  year: Year,
+) -> Rupiah {
+  accounts.sum(account => {
+    rule = rules.find(account.category, year)
+    counts = rule?.is_turnover == true and rule?.is_irregular == false
+    if counts { account.credit - account.debit } else { 0 }
+  })
+}
+
+// Each irregular account's credit less debit, plus its adjustment, unless that's zero.
+pub spec fn irregular_items_of(
+  accounts: [Account],
+  rules: RuleTable<AccountRule>,
+  year: Year,
+) -> [IrregularItem] {
+  accounts.flat_map(account => irregular_item_of(account, rules.find(account.category, year)))
+}
+
+spec fn irregular_item_of(account: Account, found: AccountRule?) -> [IrregularItem] {
+  amount = account.credit - account.debit + reversal_of(account, found).sum(line => line.amount)
+  if found?.is_irregular != true or amount == 0 { return [] }
+  [IrregularItem { subject: account.name, amount }]
 }
 
 // The net book gain that's taken out of the profit, for the register's disposals to replace.
@@ -224,12 +270,31 @@ proof fn adjustments_are_within_gross(
   claim -gross(accounts)
     <= adjustments_of(accounts, rules, year).sum(line => line.amount)
     <= gross(accounts)
+  claim -gross(accounts)
+    <= profit_of(accounts, rules, year)
+      + adjustments_of(accounts, rules, year).sum(line => line.amount)
+    <= gross(accounts)
 
   if accounts.last() is some(last) {
     earlier = accounts[..accounts.size - 1]
     adjustments_are_within_gross(earlier, rules, year)
     lines = reversal_of(last, rules.find(last.category, year))
     prove -gross([last]) <= lines.sum(line => line.amount) <= gross([last])
+    prove -gross([last])
+      <= profit_of([last], rules, year) + lines.sum(line => line.amount)
+      <= gross([last])
     prove adjustments_of(accounts, rules, year) == adjustments_of(earlier, rules, year) + lines
+  }
+}
+
+proof fn regular_turnover_is_within_gross(
+  accounts: [Account],
+  rules: RuleTable<AccountRule>,
+  year: Year,
+) {
+  claim -gross(accounts) <= regular_turnover_of(accounts, rules, year) <= gross(accounts)
+
+  if accounts.size > 0 {
+    regular_turnover_is_within_gross(accounts[..accounts.size - 1], rules, year)
   }
 }

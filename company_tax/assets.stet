@@ -97,6 +97,10 @@ pub fn depreciate_all(
     -gross(assets) <= result.sum(year => year.taxed_gain - year.depreciation) <= gross(assets)
   }
 
+  claim if succeeds {
+    -gross(assets) <= result.sum(year => year.taxed_gain) <= gross(assets)
+  }
+
   var ids = Set<Str>(), years = List<AssetYear>()
   for at, asset in assets {
     invariant every id in ids {
@@ -335,7 +339,16 @@ pub fn adjustments(years: [AssetYear]) -> List<Adjustment> {
 
 // A taxed gain or loss on a disposal is always irregular.
 pub fn irregular_items(years: [AssetYear]) -> List<IrregularItem> {
+  claim result == irregular_items_of(years)
+  claim result.sum(item => item.amount) == years.sum(year => year.taxed_gain)
+
   years.flat_map(year => irregular_item.unless_zero(year.asset.id, year.taxed_gain))
+}
+
+pub spec fn irregular_items_of(years: [AssetYear]) -> [IrregularItem] {
+  years
+    .filter(year => year.taxed_gain != 0)
+    .map(year => IrregularItem { subject: year.asset.id, amount: year.taxed_gain })
 }
 
 // Returns the asset as next year begins, or none if it was disposed of.

@@ -192,6 +192,8 @@ pub fn LossYear.carried_forward(self) -> Loss? {
 
 // Returns how much of the profit these losses cover. Their own total may be too large to hold.
 pub fn total_up_to(losses: [Loss], profit: Amount) -> Amount {
+  claim result == min(losses.sum(loss => loss.amount), profit)
+
   var left = profit
   for loss in losses { left -= min(loss.amount, left) }
   profit - left

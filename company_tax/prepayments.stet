@@ -35,6 +35,9 @@ pub fn settle(
   claim if succeeds { wastes_no_credit(result.credits, tax) }
   claim (fails NoRule) == not have_rules(prepayments, rules, year)
   claim if gross(prepayments) <= money.safe_total { never fails TooLarge }
+  claim if succeeds {
+    result.credits.sum(line => line.credited).units <= Int.max_value()
+  }
 
   var uncovered = tax, credits = List<Credit>()
   for at, prepayment in prepayments {
@@ -69,10 +72,23 @@ pub fn lowering_instalments(
   rules: RuleTable<PrepaymentRule>,
   year: Year,
 ) -> Amount {
+  claim if succeeds { result == lowering_total(credits, rules, year) }
+  claim if credits.sum(line => line.credited).units <= Int.max_value() { succeeds }
+
   money.total(credits, line => {
     counts = rules.find(line.prepayment.kind, year)?.lowers_instalment == true
     if counts { line.credited } else { 0 }
   })
+}
+
+pub spec fn lowering_total(
+  credits: [Credit],
+  rules: RuleTable<PrepaymentRule>,
+  year: Year,
+) -> Rupiah {
+  credits
+    .filter(line => rules.find(line.prepayment.kind, year) is some(rule) and rule.lowers_instalment)
+    .sum(line => line.credited)
 }
 
 // Each prepayment is credited once, and only a refundable one can come back as an overpayment.
