@@ -46,6 +46,24 @@ FiledTooEarly is Shown {
 // Adds the instalments, if there are any, to the assessment of these books. The next book year
 // begins with `start`.
 pub fn add_to(edit this_year: Assessment, books: Books, rules: Rules, start: YearMonth) {
+  // This year's tax, and the assets and losses that are carried, stay as they were.
+  claim this_year == Assessment {
+    ..old this_year,
+    instalments: this_year.instalments,
+    why_no_instalments: this_year.why_no_instalments,
+    next_year: Books {
+      ..old this_year.next_year,
+      last_instalment: this_year.next_year.last_instalment,
+    },
+  }
+
+  claim if rules.rates.find(books.regime, this_year.next_year.year) is not none
+      and accounts.have_rules(books.accounts, rules.accounts, books.year) {
+    succeeds or fails TooLarge
+  }
+
+  claim if is_small_enough(old this_year, books) { never fails TooLarge }
+
   if not rules.has_instalment_columns() { return }
 
   next_rate = rules.rates.in_force(books.regime, this_year.next_year.year)
@@ -65,7 +83,20 @@ pub fn add_to(edit this_year: Assessment, books: Books, rules: Rules, start: Yea
   this_year.instalments = plan
 }
 
+spec fn is_small_enough(this_year: Assessment, books: Books) -> Bool {
+  room = money.safe_total - accounts.gross(books.accounts)
+  -money.safe_total <= this_year.fiscal_profit <= money.safe_total
+    and -room <= this_year.assets.sum(entry => entry.taxed_gain) <= room
+    and this_year.settlement.credits.sum(line => line.credited).units <= Int.max_value()
+}
+
 fn work_out(this_year: Assessment, books: Books, rules: Rules, next_rate: RateRule) -> Instalments {
+  claim if accounts.have_rules(books.accounts, rules.accounts, books.year) {
+    succeeds or fails TooLarge
+  }
+
+  claim if is_small_enough(this_year, books) { never fails TooLarge }
+
   irregular = accounts.irregular_items(books.accounts, rules.accounts, books.year)
     + assets.irregular_items(this_year.assets)
   regular_profit = this_year.fiscal_profit.checked_sub(money.total(irregular, item => item.amount))
