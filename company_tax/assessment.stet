@@ -120,6 +120,13 @@ pub fn Books.assess(self, rules: Rules) -> Assessment
       and prepayments.wastes_no_credit(credits, result.charge.tax)
   }
 
+  claim if succeeds {
+    instalments.follow_the_rules(result, self, rules, book_year_start(@year + 1, @first_month))
+  }
+
+  // Nobody is asked to pay more in advance than the tax that's expected.
+  claim if succeeds and result.instalments is some(plan) { 0 <= plan.monthly * 12 <= plan.tax }
+
   year = @year
   if not (1 <= year <= 9998) { fail YearOutOfRange {} }
   next_start = book_year_start(year + 1, @first_month)

@@ -46,6 +46,8 @@ FiledTooEarly is Shown {
 // Adds the instalments, if there are any, to the assessment of these books. The next book year
 // begins with `start`.
 pub fn add_to(edit this_year: Assessment, books: Books, rules: Rules, start: YearMonth) {
+  require this_year.instalments is none, this_year.next_year.last_instalment is none
+
   // This year's tax, and the assets and losses that are carried, stay as they were.
   claim this_year == Assessment {
     ..old this_year,
@@ -63,6 +65,7 @@ pub fn add_to(edit this_year: Assessment, books: Books, rules: Rules, start: Yea
   }
 
   claim if is_small_enough(old this_year, books) { never fails TooLarge }
+  claim if succeeds { follow_the_rules(this_year, books, rules, start) }
 
   if not rules.has_instalment_columns() { return }
 
@@ -83,6 +86,47 @@ pub fn add_to(edit this_year: Assessment, books: Books, rules: Rules, start: Yea
   this_year.instalments = plan
 }
 
+// There are instalments whenever next year's row has a return month, and its months can be written.
+pub spec fn follow_the_rules(
+  result: Assessment,
+  books: Books,
+  rules: Rules,
+  start: YearMonth,
+) -> Bool {
+  found = rules.rates.find(books.regime, result.next_year.year)
+  are_expected = rules.has_instalment_columns()
+    and found?.return_month is not none
+    and (start.year < 9999 or start.month == 1)
+  (result.instalments is not none) == are_expected
+    and result.next_year.last_instalment == result.instalments?.monthly
+    and (if result.instalments is some(plan) and found is some(next_rate) {
+      follow_the_steps(plan, result, books, rules, next_rate)
+    })
+}
+
+spec fn follow_the_steps(
+  plan: Instalments,
+  this_year: Assessment,
+  books: Books,
+  rules: Rules,
+  next_rate: RateRule,
+) -> Bool {
+  items = accounts.irregular_items_of(books.accounts, rules.accounts, books.year)
+    + assets.irregular_items_of(this_year.assets)
+  profit = max(plan.regular_profit, 0)
+  plan.irregular == items
+    and plan.regular_profit == this_year.fiscal_profit - plan.irregular.sum(item => item.amount)
+    and plan.losses == min(this_year.next_year.losses.sum(loss => loss.amount), profit)
+    and 0 <= profit - plan.losses - plan.income < next_rate.round_down_to
+    and plan.income.units % next_rate.round_down_to.units == 0
+    and plan.turnover == accounts.regular_turnover_of(books.accounts, rules.accounts, books.year)
+    and plan.tax == rates.tax_on(next_rate, plan.income, plan.turnover)
+    and plan.credits
+      == prepayments.lowering_total(this_year.settlement.credits, rules.prepayments, books.year)
+    and 0 <= max(plan.tax - plan.credits, 0) - plan.monthly * 12 < 12
+    and plan.monthly.units % 100 == 0
+}
+
 spec fn is_small_enough(this_year: Assessment, books: Books) -> Bool {
   room = money.safe_total - accounts.gross(books.accounts)
   -money.safe_total <= this_year.fiscal_profit <= money.safe_total
@@ -96,6 +140,7 @@ fn work_out(this_year: Assessment, books: Books, rules: Rules, next_rate: RateRu
   }
 
   claim if is_small_enough(this_year, books) { never fails TooLarge }
+  claim if succeeds { follow_the_steps(result, this_year, books, rules, next_rate) }
 
   irregular = accounts.irregular_items(books.accounts, rules.accounts, books.year)
     + assets.irregular_items(this_year.assets)

@@ -44,6 +44,7 @@ pub fn RateRule.charge(self, income: Amount, turnover: Rupiah) -> Charge {
   claim result.tax <= income
   claim if turnover > @relief_ceiling { result.relief == 0 }
   claim is_charged_by_the_rule(result, self, income, turnover)
+  claim result.tax == tax_on(self, income, turnover)
 
   at_full_rate = money.percent_of(income, @percent)
   relievable_tax = money.percent_of(@relieved_income(income, turnover), @percent)
@@ -65,6 +66,14 @@ pub spec fn is_charged_by_the_rule(
     and charge.relief == money.exact_percent(relievable_tax, rule.relief_percent)
     and charge.tax.units % 100 == 0
     and 0 <= charge.at_full_rate - charge.relief - charge.tax < 1
+}
+
+pub spec fn tax_on(rule: RateRule, income: Rupiah, turnover: Rupiah) -> Rupiah {
+  opaque
+  relievable_tax = money.exact_percent(share_with_relief(rule, income, turnover), rule.percent)
+  exact = money.exact_percent(income, rule.percent)
+    - money.exact_percent(relievable_tax, rule.relief_percent)
+  Rupiah.units(exact.units / 100 * 100)
 }
 
 spec fn share_with_relief(rule: RateRule, income: Rupiah, turnover: Rupiah) -> Rupiah {
