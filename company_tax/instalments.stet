@@ -101,6 +101,8 @@ pub spec fn follow_the_rules(
     and result.next_year.last_instalment == result.instalments?.monthly
     and (if result.instalments is some(plan) and found is some(next_rate) {
       follow_the_steps(plan, result, books, rules, next_rate)
+        and next_rate.return_month is some(return_month)
+        and is_the_schedule(plan.months, books, start, return_month, plan.monthly)
     })
 }
 
@@ -125,6 +127,26 @@ spec fn follow_the_steps(
       == prepayments.lowering_total(this_year.settlement.credits, rules.prepayments, books.year)
     and 0 <= max(plan.tax - plan.credits, 0) - plan.monthly * 12 < 12
     and plan.monthly.units % 100 == 0
+}
+
+// Months are numbered from 0, which is the next book year's first.
+spec fn is_the_schedule(
+  months: [Instalment],
+  books: Books,
+  start: YearMonth,
+  return_month: Month,
+  monthly: Amount,
+) -> Bool {
+  due = return_month - 1
+  first_new = if books.filed is some(filed) { min(start.months_until(filed), due) } else { due }
+  months.size == 12 and every at, entry in months {
+    start.months_until(entry.month) == at
+      and (if at < first_new {
+        entry.amount == books.last_instalment
+      } else {
+        entry.amount == monthly
+      })
+  }
 }
 
 spec fn is_small_enough(this_year: Assessment, books: Books) -> Bool {
@@ -180,6 +202,9 @@ fn schedule(
   return_month: Month,
   monthly: Amount,
 ) -> List<Instalment> {
+  require start.months_until(last) == 11
+  claim is_the_schedule(result, books, start, return_month, monthly)
+
   start.through(last).map(month => {
     is_due = start.months_until(month) + 1 >= return_month
     is_filed = books.filed is some(filed) and filed <= month
