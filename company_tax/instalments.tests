@@ -211,3 +211,63 @@ test "the last tax year is still assessed if its schedule would run past 9999" {
   expect (result.instalments is none) == (2 <= first_month <= 7)
   expect (result.next_year.last_instalment is none) == (result.instalments is none)
 }
+
+// The rate falls in 2020, and each of the losses may have expired, be about to or have years left.
+type RecentYear = Int where 2018 <= it <= 2023
+
+data Millions {
+  sales: u16,
+  costs: u16,
+  prize: u16,
+  loss_on_shares: u16,
+  old_loss: u16,
+  recent_loss: u16,
+  withheld: u8,
+}
+
+// The odd sen give the rounding something to do.
+fn millions(count: u16) -> Amount { Rupiah.units(Int(count) * 100_000_007) }
+
+fn Millions.books(self, year: Year) -> Books {
+  Books {
+    ..usual_books(year),
+    accounts: [
+      income("revenue", millions(@sales)),
+      expense("deductible_expense", millions(@costs)),
+      income("irregular_income", millions(@prize)),
+      expense("other_disposal_result", millions(@loss_on_shares)),
+    ],
+    losses: [
+      Loss { year: 2014, amount: millions(@old_loss) },
+      Loss { year: 2017, amount: millions(@recent_loss) },
+    ],
+    prepayments: [Prepayment { kind: "pph_23", amount: millions(@withheld) }],
+  }
+}
+
+test "a year that repeats all but the irregular items has the projected tax" (
+  figures: Millions,
+  year: RecentYear,
+) {
+  books = figures.books(year)
+  plan = plan_of(books)
+  next_books = Books {
+    ..books.assess(sample_rules()).next_year,
+    accounts: Millions { ..figures, prize: 0, loss_on_shares: 0 }.books(year).accounts,
+  }
+
+  next = next_books.assess(sample_rules())
+  expect next.fiscal_profit == plan.regular_profit and next.turnover == plan.turnover
+  expect next.charge.tax == plan.tax
+}
+
+test "the columns for instalments change nothing else in an assessment" (
+  figures: Millions,
+  year: RecentYear,
+) {
+  books = figures.books(year)
+  var result = books.assess(sample_rules())
+  result.instalments = none
+  result.next_year.last_instalment = none
+  expect result == books.assess(samples.rules_without_instalments())
+}

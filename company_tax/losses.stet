@@ -229,3 +229,33 @@ proof fn carried_losses_are_distinct(entries: [LossYear]) {
       .all(loss => (loss.year, loss.kind) != (last.loss.year, last.loss.kind))
   }
 }
+
+pub spec fn are_usable(losses: [Loss], rules: RuleTable<LossRule>, year: Int) -> Bool {
+  losses.all(
+    loss => rules.find(loss.kind, loss.year) is some(rule) and year <= loss.year + rule.carry_years
+  )
+}
+
+pub proof fn carried_losses_are_usable(entries: [LossYear], rules: RuleTable<LossRule>, year: Int) {
+  require entries.all(entry => expires_by_its_rule(entry, rules) and is_accounted_for(entry, year))
+  claim are_usable(entries.filter_map(entry => entry.carried_forward()), rules, year + 1)
+}
+
+// If no loss has expired, only their total matters to the year's income.
+pub proof fn usable_losses_are_used(
+  entries: [LossYear],
+  losses: [Loss],
+  rules: RuleTable<LossRule>,
+  year: Int,
+  profit: Rupiah,
+) {
+  require is_permutation(entries.map(entry => entry.loss), losses), are_usable(losses, rules, year)
+  require entries.all(entry => expires_by_its_rule(entry, rules))
+  require is_lawful_relief(entries, year, profit)
+  claim entries.sum(entry => entry.used) == min(losses.sum(loss => loss.amount), profit)
+
+  prove entries.all(entry => year <= entry.last_year)
+  prove entries.map(entry => entry.loss).sum(loss => loss.amount) == losses.sum(loss => loss.amount)
+  prove entries.sum(entry => entry.loss.amount) == losses.sum(loss => loss.amount)
+  prove entries.sum(entry => entry.used) <= entries.sum(entry => entry.loss.amount)
+}

@@ -90,3 +90,11 @@ fn RateRule.relieved_income(self, income: Amount, turnover: Rupiah) -> Amount {
   if turnover <= @relief_turnover { return income }
   income.mul_div_decimal(Rupiah(@relief_turnover), turnover, :half_up) else never
 }
+
+pub proof fn close_multiples_are_equal(a: Int, b: Int, step: Int) {
+  require a >= 0, b >= 0, step > 0, a % step == 0, b % step == 0, -step < a - b < step
+  claim a == b
+
+  if a / step < b / step { mul_monotonic(a / step + 1, b / step, step) }
+  if b / step < a / step { mul_monotonic(b / step + 1, a / step, step) }
+}
