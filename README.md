@@ -1,6 +1,6 @@
 # From profit to company tax
 
-A library that takes an Indonesian company's account balances, assets, earlier losses and prepaid tax, and returns the income tax due, a reconciliation to the accounts and the balances for next year. The tax rules are five CSV tables that a specialist supplies. The library is in company_tax/, and src/ is a small command that drives it.
+A library that takes an Indonesian company's account balances, assets, earlier losses and prepaid tax, and returns the income tax due, a reconciliation to the accounts, and the balances and monthly instalments for next year. The tax rules are five CSV tables that a specialist supplies. The library is in company_tax/, and src/ is a small command that drives it.
 
 **The tables in company_tax/sample_rules are a starting point that no specialist has checked.** NOTES.md has what's still open, and the rules of detail.
 
@@ -11,7 +11,7 @@ A library that takes an Indonesian company's account balances, assets, earlier l
     tmp/main company_tax/sample_rules example/books-2024.json --print json
     tmp/main company_tax/sample_rules example/books-2024.json --print next-year
 
-The first run prints [this report](example/report-2024.txt). `next-year` prints next year's books with the assets and losses carried over, ready for that year's accounts. Give `-` to read the books from standard input. It exits with 1 if the books or the tables are refused, 2 for a wrong option or an unreadable file, and 3 if output was lost.
+The first run prints [this report](example/report-2024.txt). `next-year` prints next year's books with the assets, the losses and the new instalment carried over, ready for that year's accounts. Give `-` to read the books from standard input. It exits with 1 if the books or the tables are refused, 2 for a wrong option or an unreadable file, and 3 if output was lost.
 
 ## The library
 
@@ -51,6 +51,8 @@ An amount that's written as a whole number from 1 to 999, a point and exactly th
 | `losses` | `year`, the unused `amount`, and `kind` (a name in losses.csv, `standard` if left out) |
 | `new_loss_kind` | The kind of this year's loss, if there is one. It's a name in losses.csv even in a year with a profit (`standard` if left out) |
 | `prepayments` | `kind` (a name in prepayments.csv) and `amount` |
+| `filed` | The month in which this return is filed, such as `2025-03`. It's optional, and refused if it's before the next book year |
+| `last_instalment` | The instalment for this year's last month. It's optional |
 
 An asset's *scheduled figure* is the `depreciated` that would have been carried into this year, had it been assessed in each book year from its first, with these tables and this `first_month`. An asset that's more than 1,000 rupiah from that is refused, and the refusal gives the figure. If earlier returns really claimed differently, set `is_depreciated_confirmed`, which lifts this check and no other. The mark is carried into next year, and the report shows it. An accepted asset is depreciated from the figure given.
 
@@ -62,26 +64,45 @@ A table in which two names differ only in upper and lower case is refused. **Any
 
 | File | Its other columns |
 |-|-|
-| accounts.csv | `treatment` is `ordinary`, `disallowed`, `separately_taxed`, `exempt`, `replaced` (book depreciation, which the asset register replaces), `replaced_disposal` (book results on disposals, which it replaces too) or `balance_sheet` (no part of profit). `percent` is how much is disallowed, separately taxed or exempt, and blank means all. `is_turnover` says whether it counts toward the relief's limits |
+| accounts.csv | `treatment` is `ordinary`, `disallowed`, `separately_taxed`, `exempt`, `replaced` (book depreciation, which the asset register replaces), `replaced_disposal` (book results on disposals, which it replaces too) or `balance_sheet` (no part of profit). `percent` is how much is disallowed, separately taxed or exempt, and blank means all. `is_turnover` says whether it counts toward the relief's limits, and `is_irregular` whether instalments leave it out |
 | assets.csv | `life_years`, `straight_line_percent` and `declining_balance_percent` (blank forbids that method), and `is_disposal_taxed_separately` |
 | losses.csv | `carry_years`, the number of following years in which a loss can be used |
-| rates.csv | `percent`, and `round_down_to` for taxable income. With turnover up to `relief_ceiling`, `relief_percent` comes off the tax on the share of income from the first `relief_turnover` |
-| prepayments.csv | `credit` is `refundable`, `non_refundable` or `not_creditable` |
+| rates.csv | `percent`, and `round_down_to` for taxable income. With turnover up to `relief_ceiling`, `relief_percent` comes off the tax on the share of income from the first `relief_turnover`. `return_month`, from 1 to 12, is the month of a book year by which last year's return is due, and blank means no instalments |
+| prepayments.csv | `credit` is `refundable`, `non_refundable` or `not_creditable`. `lowers_instalment` says whether what's credited comes off next year's instalments |
+
+The tables have all of `is_irregular`, `return_month` and `lowers_instalment`, or none. With none, no output mentions instalments. With only some, they're refused.
 
 If the `replaced_disposal` balances don't add up to zero, and no asset has a disposal this year, the books are refused. The refusal names the first such account whose balance isn't zero. **One disposal that's missing among several isn't noticed.** Nor is any whose account is only `replaced`.
+
+## Next year's instalments
+
+The monthly instalment (Article 25) takes four steps:
+
+1. The *regular profit* is the fiscal profit less the irregular items. Those are each irregular account's credit less debit, plus its adjustment, and then each asset's taxed gain or loss on disposal. Items of zero aren't listed.
+2. The losses that are carried into next year come off, including this year's own, but not below zero.
+3. That income is rounded, and its *projected tax* is worked out, by the regime's row for **next** year. The turnover is this year's, without the irregular accounts.
+4. What was credited this year for the prepayments that lower the instalment comes off, but not below zero. A twelfth of the rest, rounded down to whole rupiah, is the new instalment.
+
+The schedule has the twelve months of the next book year. The new instalment starts in the month `filed`, or in the `return_month` if that's earlier or `filed` is left out. Earlier months are at `last_instalment`, and without it they're shown as not known.
+
+The result's `instalments` has `irregular` (each with `subject` and `amount`), `regular_profit`, `losses` (as much as was taken off), `income` (rounded), `turnover`, `tax`, `credits` (their whole sum), `monthly`, and `months` (each with `month` and `amount`, null if not known). If the regime's row for next year has a blank `return_month`, as the sample `listed` does, it's left out and the report says so.
+
+**The limits:** there are no instalments from quarterly reports, no reduction on request, and no interest on a late return.
 
 ## What's proved
 
 The proofs begin with the books and the tables' rows as values, and end at the assessment that the library returns. They show that it follows the tables and NOTES.md, and not that those follow the law. For any books and tables:
 
 - **Finding a rule.** A table keeps every row that was read, and refuses two with the same name and year, or with names that differ only in case. The row in force is the latest of its name that has started. Accounts, rates and prepayments take the tax year's row, a loss that of the year it arose, and an asset that of the calendar year it went into service.
-- **Refusals.** Books are refused if any entry has no rule, if the year is out of range, if an asset or a loss breaks a rule in NOTES.md, or if they have a net book result on disposals and no disposal. The only other refusal is for a total that doesn't fit, which can't happen while the debits, credits, costs, proceeds and prepayments add up to 40 quadrillion rupiah or less. The library's own arithmetic never overflows.
+- **Refusals.** Books are refused if any entry has no rule, if the year is out of range, if `filed` is before the next book year, if an asset or a loss breaks a rule in NOTES.md, or if they have a net book result on disposals and no disposal. The only other refusal is for a total that doesn't fit, which can't happen while the debits, credits, costs, proceeds and prepayments add up to 40 quadrillion rupiah or less. The library's own arithmetic never overflows.
 - **The reconciliation.** Accounting profit plus the listed adjustments is exactly the taxable income. The profit and the turnover are the totals of their accounts, and each account has just the adjustment that its rule gives. The lines for losses, depreciation and disposals add up to the totals of their schedules. A new loss is the negative fiscal profit, and the rounding goes down to the next multiple of the rule's step.
 - **Losses** are used oldest first, never after the period that their rule gives, and never beyond the fiscal profit. Up to that profit, all that can be used is used. Each loss is wholly used, expired or carried into next year.
 - **Assets.** The year's depreciation, and the gain or loss on a disposal, are what the rule gives, to the sen. Earlier depreciation plus this year's never exceeds the cost, and a loss on a disposal is no more than the value that's left. Unless it's confirmed, the earlier depreciation is within 1,000 rupiah of the scheduled figure. It's used as given, so the limit holds exactly over an asset's life only if each year starts from the balances that the last one carried.
 - **The tax** is the rule's rate less its relief, rounded as NOTES.md says, and is between zero and the taxable income.
 - **Prepayments** are each credited once, as their row says. A non-refundable one loses only what's over the tax that's left. What's due or overpaid is the tax less the credits, and an overpayment is no more than the refundable prepayments.
-- **Next year's books** keep the first month, the regime and the kind of new loss. They have each asset that wasn't disposed of, changed only by this year's depreciation, what's left of each unexpired loss, and no accounts or prepayments. Under the same tables, and through the year 9998, they pass every check for a refusal but the one on size.
+- **Instalments** follow the four steps and the schedule above. They're worked out whenever the tables have their columns, next year's row has a `return_month`, and the next book year ends by 9999. The new instalment is never negative, and twelve of them never exceed the projected tax. Working them out changes none of this year's figures, nor the assets and losses that are carried, though books are refused if a total for the instalments doesn't fit.
+- **The projected tax** is exactly next year's tax, under the same tables, if its books have the regime and losses that were carried, the regular profit as their fiscal profit, and the turnover of step 3.
+- **Next year's books** keep the first month, the regime and the kind of new loss. They have each asset that wasn't disposed of, changed only by this year's depreciation, what's left of each unexpired loss, and no accounts, prepayments or `filed`. Their `last_instalment` is the new instalment, or none if there are no instalments. Under the same tables, and through the year 9998, they pass every check for a refusal but the one on size.
 
 ## What's checked at run time
 
@@ -89,9 +110,9 @@ Amounts can't be negative, percentages are from 0 to 100, an asset's earlier dep
 
 ## What's only tested
 
-- Reading CSV text into rows, and passing those to the right table.
+- Reading CSV text into rows, passing those to the right table, and telling whether the tables have all, some or none of the columns for instalments.
 - Reading the books from JSON, and refusing a thousands mark there or in a table.
-- Which reason a refusal gives, its wording, and the account or scheduled figure that it names.
+- Which reason a refusal gives, its wording, and the account or scheduled figure that it names, and the reason that's given for having no instalments.
 - How the totals for assets and losses are split into lines of the reconciliation, those lines' labels, a loss's legal reference, and the order of the lines and of the list of losses.
 - All of the command. On generated books, its JSON is compared with the library's answer, and its report is added up as it's printed.
 
