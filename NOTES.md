@@ -45,11 +45,9 @@
 - The caller applies the limit on credit for foreign tax (Article 24), and enters the amount that may be credited. The library only keeps it from being refunded.
 - Non-refundable credits are set against the tax before refundable ones, in the order listed. What's over is lost.
 - Turnover of zero or less gets the whole relief. In the sample tables, a gain on a disposal isn't turnover, though other income is.
-- For instalments, the rate, its rounding and relief, and `return_month` come from the regime's row for next year. Accounts and prepayments keep this year's rows.
 - Each line of the trial balance is its own irregular item. An irregular account is left out of the projected turnover even if its item is zero, as an exempt one's is.
 - A regular profit below zero is shown as it is. No losses come off it, and the projected income is zero.
 - A `filed` before the next book year is refused even if there are no instalments. A late one, however late, counts as the `return_month`.
-- A month before the new instalment starts is never guessed. Without `last_instalment`, it's shown as not known.
 - Tax years run from 1 to 9998, and a total, including one for instalments, can be up to about 92 quadrillion rupiah.
 - No month after 9999-12 can be written. So if the tax year is 9998 and `first_month` is from 2 to 7, the year is assessed with no instalments, and the report says so.
 - The report wraps a label that's over 72 columns wide, and its figures go on the first line.
