@@ -2,11 +2,11 @@
 
 ## Open questions
 
-1. **Can a balance-sheet category be irregular?** Its balance is no part of the fiscal profit, so taking it out would give a wrong instalment. For now such a row is refused, like one that's turnover.
+1. **Where should the return show the rupiah that dropping the sen leaves over?** A profit of 9,954,999,249.50 and donations of 45,000,750.50 make a taxable income of 10,000,000,000, but without their sen they make 9,999,999,999, which breaks rule 1. For now, just when that happens, the return's adjustments end with one more line for the difference, of kind `rounding` and subject `Sen dropped`. No other figure is changed.
 
 ## Rules that must always hold
 
-1. My accounting profit plus the listed adjustments is exactly my taxable income.
+1. My accounting profit plus the listed adjustments is exactly my taxable income, on my return too.
 2. My losses are used oldest first, never after they expire and never beyond the year's profit.
 3. No loss goes missing or counts twice: all of it is used, expired or carried into next year.
 4. An asset's tax depreciation, over all its years, never exceeds its cost, if my books give the earlier years' figure truly.
@@ -18,6 +18,8 @@
 10. If next year's books, as carried, turn out to have my regular profit as their fiscal profit, and the turnover that was projected, their tax is exactly my projected tax.
 11. My new instalment is never negative, and twelve of them never exceed my projected tax.
 12. Working out instalments never changes this year's tax, nor the assets and losses that I carry.
+13. Every amount for my return is a whole number of rupiah.
+14. The tax on my return is exactly the tax in my report.
 
 ## Other rules
 
@@ -25,6 +27,7 @@
 - Accounts, rates and prepayments take the tax year's rule, a loss that of the year it arose, and an asset that of the calendar year it went into service.
 - Percentages, depreciation and each step of the relief are rounded to the nearest sen, with a half going away from zero. The tax is then rounded down to whole rupiah.
 - An account's adjustment reverses its balance, whichever side it's on, so releasing a disallowed provision isn't taxed. Adjustments of zero aren't listed.
+- A balance-sheet category can't be irregular or turnover, and such a row is refused.
 - Lines of the trial balance may repeat a name, and just add up. It needn't balance.
 - Names in the books must match the tables exactly, including case. An unknown field in the books is refused.
 - Plain spaces around a table's cell are dropped. A name with any other kind of space, or with an invisible character, is refused.
@@ -50,4 +53,5 @@
 - A `filed` before the next book year is refused even if there are no instalments. A late one, however late, counts as the `return_month`.
 - Tax years run from 1 to 9998, and a total, including one for instalments, can be up to about 92 quadrillion rupiah.
 - No month after 9999-12 can be written. So if the tax year is 9998 and `first_month` is from 2 to 7, the year is assessed with no instalments, and the report says so.
+- The return's figures drop their sen toward zero, and an adjustment that comes to zero is left out. The credits are added up first, and what's due or overpaid is the whole tax less those whole credits.
 - The report wraps a label that's over 72 columns wide, and its figures go on the first line.
