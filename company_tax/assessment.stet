@@ -9,6 +9,7 @@ import ./losses { BadLoss, Loss, LossYear }
 import ./money { Amount, Rupiah, TooLarge }
 import ./prepayments { Prepayment, Settlement }
 import ./rates { Charge }
+import ./return_figures { ReturnFigures }
 import ./rule_table { NoRule }
 import ./rules as rule_set { Rules }
 import ./written_amounts
@@ -61,6 +62,11 @@ pub data Assessment {
 }
 
 pub Assessment is Json { skip why_no_instalments }
+
+// The figures for the annual return. This never fails for a result of `Books.assess`.
+pub fn Assessment.return_figures(self) -> ReturnFigures fails TooLarge {
+  return_figures.in_whole_rupiah(self)
+}
 
 pub fn Books.assess(self, rules: Rules) -> Assessment
     fails NoRule | BadAsset | OffSchedule | MissingDisposal | BadLoss | TooLarge | YearOutOfRange | FiledTooEarly {

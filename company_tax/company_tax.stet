@@ -18,6 +18,7 @@ import ./losses
 import ./money
 import ./prepayments
 import ./rates
+import ./return_figures
 import ./rule_table
 import ./rules
 
@@ -50,6 +51,8 @@ pub type Instalments = instalments.Instalments
 pub type Instalment = instalments.Instalment
 pub type NoInstalments = instalments.NoInstalments
 pub type IrregularItem = irregular_item.IrregularItem
+pub type ReturnFigures = return_figures.ReturnFigures
+pub type ReturnAdjustment = return_figures.ReturnAdjustment
 
 // The failures. Each prints as a sentence for the user.
 pub type BadTable = rule_table.BadTable
