@@ -57,8 +57,30 @@ fn whole_adjustments(assessed: Assessment) -> List<ReturnAdjustment> {
     }
   }
 
+  // Without this line, the profit and the adjustments might miss the taxable income.
+  left_over = rupiah_in_dropped_sen(assessed)
+  if left_over != 0 {
+    lines.push(ReturnAdjustment {
+      kind: :rounding,
+      subject: "Sen dropped",
+      basis: "",
+      amount: left_over,
+    })
+  }
+
   lines
+}
+
+// The reconciliation is exact, so the sen that are dropped from it net to whole rupiah.
+fn rupiah_in_dropped_sen(assessed: Assessment) -> Int {
+  sen = sen_of(assessed.accounting_profit)
+    + assessed.adjustments.sum(line => sen_of(line.amount))
+    - sen_of(assessed.taxable_income)
+  sen / 100
 }
 
 // Goes toward zero, so -125.99 is -125.
 fn drop_sen(amount: Rupiah) -> Int { amount.to_int(:down) }
+
+// What `drop_sen` drops. It has the amount's sign.
+fn sen_of(amount: Rupiah) -> Int { amount.units % 100 }

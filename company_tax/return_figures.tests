@@ -3,7 +3,7 @@ import ./assessment { Books }
 import ./losses { Loss }
 import ./money { Amount }
 import ./prepayments { Prepayment }
-import ./samples { expense, income, sample_rules }
+import ./samples { expense, income, sample_rules, sample_rules_with }
 
 fn usual_books(
   sales: Amount = 60_000_000_000,
@@ -98,4 +98,86 @@ test "a listed company's return has no instalment" {
   figures = figures_of(Books { ..usual_books(), regime: "listed" })
   expect figures.tax == 1_900_000_000 and figures.adjustments.is_empty()
   expect figures.instalment is none
+}
+
+fn sen_dropped(amount: Int) -> ReturnAdjustment {
+  ReturnAdjustment { kind: :rounding, subject: "Sen dropped", basis: "", amount }
+}
+
+test "a return that would be a rupiah short lists that rupiah" {
+  figures = figures_of(usual_books(more: [donations(45_000_750.50)]))
+  expect figures.accounting_profit == 9_954_999_249 and figures.taxable_income == 10_000_000_000
+  expect figures.lines() == [(:disallowed_expense, 45_000_750), (:rounding, 1)]
+  expect figures.adjustments[1] == sen_dropped(1)
+}
+
+test "what the sen come to is listed last, and can be negative or more than a rupiah" {
+  interest = List.filled(3, income("deposit_interest", 100.90))
+  figures = figures_of(usual_books(sales: 60_000_000_125, more: interest))
+  expect figures.accounting_profit == 10_000_000_427 and figures.fiscal_profit == 10_000_000_125
+  expect figures.lines()
+    == List.filled(3, (AdjustmentKind.separately_taxed_income, -100))
+      + [(:rounding, -125), (:rounding, -2)]
+  expect figures.adjustments[4] == sen_dropped(-2)
+}
+
+test "adjustments that each come to zero aren't lost together" {
+  figures = figures_of(usual_books(more: List.filled(10, donations(0.50))))
+  expect figures.accounting_profit == 9_999_999_995 and figures.adjustments == [sen_dropped(5)]
+}
+
+test "a taxable income with sen drops them too, after the tax is worked out" {
+  rules = sample_rules_with([("rates", "exact,2020,75,0.01,0,0,0,,")])
+  books = Books { ..usual_books(sales: 1.99, costs: 0), regime: "exact" }
+  figures = books.assess(rules).return_figures()
+  expect figures.taxable_income == 1 and figures.tax == 1 and figures.adjustments.is_empty()
+}
+
+test "the largest loss and the largest credit fit on a return" {
+  largest: Amount = 92_233_720_368_547_758.07
+  figures = figures_of(Books {
+    ..usual_books(sales: 0, costs: largest),
+    prepayments: [Prepayment { kind: "pph_25", amount: largest }],
+  })
+
+  expect figures.accounting_profit == -92_233_720_368_547_758
+  expect figures.lines() == [(:new_loss, 92_233_720_368_547_758)]
+  expect figures.overpaid == 92_233_720_368_547_758
+}
+
+type Category = revenue | deductible_expense | donations | deposit_interest | book_depreciation
+data Entry { category: Category, debit_sen: u32, credit_sen: u32 }
+
+// Strips the sen from the printed amount, as users did by hand.
+fn by_hand(amount: Rupiah) -> Int {
+  amount.text().cut('.').0.to_int() else panic("it's a number")
+}
+
+test "a return adds up, and has an extra line only if it otherwise wouldn't" (
+  entries: List<Entry>,
+  loss_sen: u32,
+) {
+  books = Books {
+    year: 2024,
+    regime: each("resident", "exact"),
+    accounts: entries.map(entry => Account {
+      name: "Account",
+      category: entry.category.name,
+      debit: Rupiah.units(entry.debit_sen),
+      credit: Rupiah.units(entry.credit_sen),
+    }),
+    losses: [Loss { year: 2021, amount: Rupiah.units(loss_sen) }],
+  }
+
+  result = books.assess(sample_rules_with([("rates", "exact,2020,22,0.01,0,0,0,,")]))
+  figures = result.return_figures()
+  expect figures.accounting_profit + figures.adjustments.sum(line => line.amount)
+    == figures.taxable_income
+
+  stripped =
+    result.adjustments.map(line => (line.kind, by_hand(line.amount))).filter(line => line.1 != 0)
+  gap = by_hand(result.taxable_income)
+    - by_hand(result.accounting_profit)
+    - stripped.sum(line => line.1)
+  expect figures.lines() == stripped + if gap == 0 { [] } else { [(:rounding, gap)] }
 }
