@@ -15,7 +15,8 @@ data Options {
 
 Options is cli.Cli { rules as "RULES", books as "BOOKS", output as "--print" }
 
-type Output = report | json | next_year
+type Output = report | json | next_year | return_figures
+Output is cli.Cli { return_figures as "return" }
 
 fn assess_files(options: Options) -> Assessment {
   folder = options.rules.path()
@@ -29,6 +30,7 @@ fn render(assessment: Assessment, output: Output) -> Text {
     :report => report.render(assessment)
     :json => json.pretty(json.encode(assessment)) + "\n"
     :next_year => json.pretty(json.encode(assessment.next_year)) + "\n"
+    :return_figures => json.pretty(json.encode(assessment.return_figures())) + "\n"
   }
 }
 
@@ -38,7 +40,7 @@ fn report_error(exit_code: u8, message: Str) -> u8 {
 
 fn main() -> u8 {
   options = cli.read<Options>("company-tax") catch e { return cli.report(e) }
-  assessment = assess_files(options) catch e {
+  printed = render(assess_files(options), options.output) catch e {
     return match e {
       io.Error(reason) => report_error(2, "{reason}")
       json.Error(reason) => report_error(1, "the books: {reason}")
@@ -46,9 +48,7 @@ fn main() -> u8 {
     }
   }
 
-  io.write_stdout(render(assessment, options.output)) catch e {
-    return report_error(3, "the output is incomplete: {e}")
-  }
+  io.write_stdout(printed) catch e { return report_error(3, "the output is incomplete: {e}") }
 
   0
 }

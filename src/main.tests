@@ -1,5 +1,5 @@
 // These tests run the real main on a simulated machine.
-import company_tax { Account, Amount, Asset, Disposal, Loss, Prepayment, Rupiah }
+import company_tax { Account, Amount, Asset, Disposal, Loss, Prepayment, ReturnFigures, Rupiah }
 import time
 import server/scenarios { CommandResult, run_command, start_command, write_file }
 
@@ -231,6 +231,8 @@ test "the JSON that's printed is all of the library's answer" (figures: Figures)
     expect json.decode<Assessment>(run_command("rules books.json --print json").stdout) == expected
     expect json.decode_strict<Books>(run_command("rules books.json --print next-year").stdout)
       == expected.next_year
+    expect json.decode_strict<ReturnFigures>(run_command("rules books.json --print return").stdout)
+      == expected.return_figures()
   })
 }
 
@@ -436,7 +438,7 @@ test "a confirmed asset is marked in the report and in next year's books" with s
 }
 
 test "an asset that isn't confirmed has no mark in any output" with scenarios {
-  output = each("report", "json", "next-year")
+  output = each("report", "json", "next-year", "return")
   with_tool(() => {
     printed = run_command("rules books.json --print {output}").stdout
     expect printed.contains("Warehouse") and not printed.contains("confirmed")
@@ -630,4 +632,90 @@ test "the largest regular loss is reported, and one sen more is refused" with sc
     expect run_with(`"accounts":[` + "{largest},{fee},{prize}]")
       == refused("the amounts add up to more than 92 quadrillion rupiah")
   })
+}
+
+fn trading_books(
+  regime: Str = "resident",
+  turnover: Amount = 60_000_000_000,
+  costs: Amount = 50_000_000_000,
+) -> Text {
+  accounts: List<Account> = [
+    Account { name: "Sales", category: "revenue", credit: turnover },
+    Account { name: "Costs", category: "deductible_expense", debit: costs },
+  ]
+  json.encode(Books { year: 2024, regime, accounts })
+}
+
+test "the return's figures are printed with no point" with scenarios {
+  with_tool(() => {
+    input = trading_books(turnover: 60_000_000_125.50)
+    expect run_command("rules - --print return", input: input) == CommandResult {
+      stdout: """
+        \{
+          "year": 2024,
+          "turnover": 60000000125,
+          "accounting_profit": 10000000125,
+          "adjustments": [
+            \{
+              "kind": "rounding",
+              "subject": "",
+              "basis": "",
+              "amount": -125
+            }
+          ],
+          "fiscal_profit": 10000000125,
+          "taxable_income": 10000000000,
+          "tax": 2200000000,
+          "credited": 0,
+          "due": 2200000000,
+          "overpaid": 0,
+          "instalment": 183333333
+        }
+
+        """,
+    }
+  })
+}
+
+test "a return has an instalment of zero after a loss, and next year's books keep the sen"
+    with scenarios {
+  with_tool(() => {
+    write_file("books.json", trading_books(costs: 61_000_000_000.99))
+    expect run_command("rules books.json --print return").stdout.ends_with("\"instalment\": 0\n}\n")
+    expect run_command("rules books.json --print next-year").stdout
+      .contains(`"amount": 1000000000.99`)
+  })
+}
+
+test "a listed company's return has an empty list of adjustments, and no instalment"
+    with scenarios {
+  with_tool(() => {
+    printed = run_command("rules - --print return", input: trading_books("listed")).stdout
+    expect printed.contains(`"adjustments": [],`) and printed.contains(`"tax": 1900000000,`)
+    expect not printed.contains("instalment")
+  })
+}
+
+test "books that are refused for the report are refused for the return" with scenarios {
+  output = each("report", "return")
+  with_tool(() => {
+    expect run_command("rules - --print {output}", input: trading_books("unknown"))
+      == refused(`the rates table has no rule "unknown" for 2024`)
+  })
+}
+
+test "a return as it's printed adds up, in whole rupiah, to the report's tax" (figures: Figures) {
+  result = assessed_by_the_library(figures.books())
+  written = render(result, :return_figures)
+  expect written.lines().all(line => line.contains(`"basis"`) or not line.contains("."))
+
+  printed = json.parse(written)
+  var total = printed.at("accounting_profit").int()
+  for line in printed.at("adjustments").items() { total += line.at("amount").int() }
+  expect total == printed.at("taxable_income").int()
+
+  tax = printed.at("tax").int()
+  expect amounts_beside("Tax for the year", render(result, :report)) == [Rupiah(tax)]
+  expect printed.at("due").int() - printed.at("overpaid").int()
+    == tax - printed.at("credited").int()
 }

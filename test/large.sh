@@ -31,6 +31,11 @@ grep -qF "\"due\": $due.00" out
 "$PROGRAM" "$rules" books.json --print next-year > out
 [ "$(grep -cF '"depreciated": 500000.00' out)" = "$count" ]
 
+# Each gift drops 67 sen, and the return's last adjustment has what they come to.
+"$PROGRAM" "$rules" books.json --print return > out
+grep -qF "\"due\": $due," out
+grep -A 2 -F '"Sen dropped"' out | grep -q "\"amount\": $(((count * 67 + 99) / 100))$"
+
 # Now with instalments. Each sale, less its asset's 125,000 of depreciation, leaves 1,200,000 of
 # regular profit, and each prize and disposal is an irregular item.
 awk -v count="$count" 'BEGIN {
@@ -61,3 +66,7 @@ grep -qF "\"monthly\": $monthly.00" out
 
 "$PROGRAM" "$rules" books.json --print next-year > out
 grep -qF "\"last_instalment\": $monthly.00" out
+
+"$PROGRAM" "$rules" books.json --print return > out
+grep -qF "\"credited\": $((count * 24000))," out
+grep -q "\"instalment\": $monthly$" out
