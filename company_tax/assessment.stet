@@ -133,6 +133,11 @@ pub fn Books.assess(self, rules: Rules) -> Assessment
       and prepayments.wastes_no_credit(credits, result.charge.tax)
   }
 
+  // The return shows the credits as one total.
+  claim if succeeds {
+    result.settlement.credits.sum(line => line.credited).units <= Int.max_value()
+  }
+
   claim if succeeds {
     instalments.follow_the_rules(result, self, rules, book_year_start(@year + 1, @first_month))
   }
