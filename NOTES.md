@@ -53,5 +53,4 @@
 - A `filed` before the next book year is refused even if there are no instalments. A late one, however late, counts as the `return_month`.
 - Tax years run from 1 to 9998, and a total, including one for instalments, can be up to about 92 quadrillion rupiah.
 - No month after 9999-12 can be written. So if the tax year is 9998 and `first_month` is from 2 to 7, the year is assessed with no instalments, and the report says so.
-- The return's figures drop their sen toward zero, and an adjustment that comes to zero is left out. The credits are added up first, and what's due or overpaid is the whole tax less those whole credits.
 - The report wraps a label that's over 72 columns wide, and its figures go on the first line.

@@ -10,8 +10,9 @@ A library that takes an Indonesian company's account balances, assets, earlier l
     tmp/main company_tax/sample_rules example/books-2024.json
     tmp/main company_tax/sample_rules example/books-2024.json --print json
     tmp/main company_tax/sample_rules example/books-2024.json --print next-year
+    tmp/main company_tax/sample_rules example/books-2024.json --print return
 
-The first run prints [this report](example/report-2024.txt). `next-year` prints next year's books with the assets, the losses and the new instalment carried over, ready for that year's accounts. Give `-` to read the books from standard input. It exits with 1 if the books or the tables are refused, 2 for a wrong option or an unreadable file, and 3 if output was lost.
+The first run prints [this report](example/report-2024.txt). `next-year` prints next year's books with the assets, the losses and the new instalment carried over, ready for that year's accounts. `return` prints [the figures for the annual return](#the-figures-for-the-return), in whole rupiah. Give `-` to read the books from standard input. It exits with 1 if the books or the tables are refused, 2 for a wrong option or an unreadable file, and 3 if output was lost.
 
 ## The library
 
@@ -89,9 +90,44 @@ The result's `instalments` has `irregular` (each with `subject` and `amount`), `
 
 **The limits:** there are no instalments from quarterly reports, no reduction on request, and no interest on a late return.
 
+## The figures for the return
+
+The annual return takes whole rupiah only. `--print return` prints its figures as JSON, and in the library they're `assessment.return_figures()`. For sales of 60,000,000,125.50 and costs of 50,000,000,000, they are:
+
+```json
+{
+  "year": 2024,
+  "turnover": 60000000125,
+  "accounting_profit": 10000000125,
+  "adjustments": [
+    {
+      "kind": "rounding",
+      "subject": "",
+      "basis": "",
+      "amount": -125
+    }
+  ],
+  "fiscal_profit": 10000000125,
+  "taxable_income": 10000000000,
+  "tax": 2200000000,
+  "credited": 0,
+  "due": 2200000000,
+  "overpaid": 0,
+  "instalment": 183333333
+}
+```
+
+The sen are dropped and never rounded up, so 125.99 is 125 and -125.99 is -125. The tax is still worked out from the exact amounts, and the other outputs keep their sen.
+
+- `adjustments` are the result's, in their order, less any that come to zero.
+- `credited` is all that was credited for prepayments, added up before the sen are dropped. `due` and `overpaid` are the difference between `tax` and that.
+- `instalment` is next year's new instalment, and is left out if there are no instalments.
+
+**The accounting profit plus the adjustments is always exactly the taxable income.** If dropping the sen would break that, the adjustments end with one more line for the difference, of kind `rounding` and subject `Sen dropped`. It can be positive or negative. The fiscal profit is the result's own without its sen, so it may differ from the sum of the lines that lead to it.
+
 ## What's proved
 
-The proofs begin with the books and the tables' rows as values, and end at the assessment that the library returns. They show that it follows the tables and NOTES.md, and not that those follow the law. For any books and tables:
+The proofs begin with the books and the tables' rows as values, and end at the assessment and the return's figures that the library gives. They show that it follows the tables and NOTES.md, and not that those follow the law. For any books and tables:
 
 - **Finding a rule.** A table keeps every row that was read, and refuses two with the same name and year, or with names that differ only in case. The row in force is the latest of its name that has started. Accounts, rates and prepayments take the tax year's row, a loss that of the year it arose, and an asset that of the calendar year it went into service.
 - **Refusals.** Books are refused if any entry has no rule, if the year is out of range, if `filed` is before the next book year, if an asset or a loss breaks a rule in NOTES.md, or if they have a net book result on disposals and no disposal. The only other refusal is for a total that doesn't fit, which can't happen while the debits, credits, costs, proceeds and prepayments add up to 40 quadrillion rupiah or less. The library's own arithmetic never overflows.
@@ -103,6 +139,7 @@ The proofs begin with the books and the tables' rows as values, and end at the a
 - **Instalments** follow the four steps and the schedule above. They're worked out whenever the tables have their columns, next year's row has a `return_month`, and the next book year ends by 9999. The new instalment is never negative, and twelve of them never exceed the projected tax. Working them out changes none of this year's figures, nor the assets and losses that are carried, though books are refused if a total for the instalments doesn't fit.
 - **The projected tax** is exactly next year's tax, under the same tables, if its books have the regime and losses that were carried, the regular profit as their fiscal profit, and the turnover of step 3.
 - **Next year's books** keep the first month, the regime and the kind of new loss. They have each asset that wasn't disposed of, changed only by this year's depreciation, what's left of each unexpired loss, and no accounts, prepayments or `filed`. Their `last_instalment` is the new instalment, or none if there are no instalments. Under the same tables, and through the year 9998, they pass every check for a refusal but the one on size.
+- **The return's figures** can be given for any books that are assessed. They're whole numbers, and follow the section above. The accounting profit plus the adjustments is exactly the taxable income, with a `Sen dropped` line only where that needs one. The tax and the instalment are exactly the assessment's. What's due is never less than the assessment's, and what's overpaid is never more.
 
 ## What's checked at run time
 
@@ -114,6 +151,6 @@ Amounts can't be negative, percentages are from 0 to 100, an asset's earlier dep
 - Reading the books from JSON, and refusing a thousands mark there or in a table.
 - Which reason a refusal gives, its wording, and the account or scheduled figure that it names, and the reason that's given for having no instalments.
 - How the totals for assets and losses are split into lines of the reconciliation, those lines' labels, a loss's legal reference, and the order of the lines and of the list of losses.
-- All of the command. On generated books, its JSON is compared with the library's answer, and its report is added up as it's printed.
+- All of the command. On generated books, its JSON is compared with the library's answer, its report and its return are added up as they're printed, and the tax in the two is compared.
 
 The tests also have worked examples of Articles 6(2), 11 and 31E, generated twelve-year histories that are compared with a separate model, and books with 200,000 assets.
