@@ -127,19 +127,19 @@ The sen are dropped and never rounded up, so 125.99 is 125 and -125.99 is -125. 
 
 ## What's proved
 
-The proofs begin with the books and the tables' rows as values, and end at the assessment and the return's figures that the library gives. They show that it follows the tables and NOTES.md, and not that those follow the law. For any books and tables:
+The proofs cover the calculation, from books and tables that have been read to the assessment and the return's figures. Reading and printing are [only tested](#whats-only-tested). Nothing proves that the books are true and complete, or that the tables and NOTES.md follow the law. For any books and tables:
 
 - **Finding a rule.** A table keeps every row that was read, and refuses two with the same name and year, or with names that differ only in case. The row in force is the latest of its name that has started. Accounts, rates and prepayments take the tax year's row, a loss that of the year it arose, and an asset that of the calendar year it went into service.
-- **Refusals.** Books are refused if any entry has no rule, if the year is out of range, if `filed` is before the next book year, if an asset or a loss breaks a rule in NOTES.md, or if they have a net book result on disposals and no disposal. The only other refusal is for a total that doesn't fit, which can't happen while the debits, credits, costs, proceeds and prepayments add up to 40 quadrillion rupiah or less. The library's own arithmetic never overflows.
-- **The reconciliation.** Accounting profit plus the listed adjustments is exactly the taxable income. The profit and the turnover are the totals of their accounts, and each account has just the adjustment that its rule gives. The lines for losses, depreciation and disposals add up to the totals of their schedules. A new loss is the negative fiscal profit, and the rounding goes down to the next multiple of the rule's step.
+- **Refusals.** Books are refused if any entry has no rule, if the year is out of range, if `filed` is before the next book year, if an asset or a loss breaks a rule in NOTES.md, or if their `replaced_disposal` balances don't add up to zero and no asset has a disposal. The only other refusal is for a total that doesn't fit, which can't happen while the debits, credits, costs, proceeds and prepayments add up to 40 quadrillion rupiah or less. The library's own arithmetic never overflows.
+- **The reconciliation.** Accounting profit plus the listed adjustments is exactly the taxable income. The profit and the turnover are the totals of their accounts, and each account has just the adjustment that its rule gives. The lines for losses, depreciation and disposals add up to the totals of their schedules. A fiscal profit below zero becomes a new loss of that size, and taxable income is rounded down to a multiple of `round_down_to`.
 - **Losses** are used oldest first, never after the period that their rule gives, and never beyond the fiscal profit. Up to that profit, all that can be used is used. Each loss is wholly used, expired or carried into next year.
-- **Assets.** The year's depreciation, and the gain or loss on a disposal, are what the rule gives, to the sen. Earlier depreciation plus this year's never exceeds the cost, and a loss on a disposal is no more than the value that's left. Unless it's confirmed, the earlier depreciation is within 1,000 rupiah of the scheduled figure. It's used as given, so the limit holds exactly over an asset's life only if each year starts from the balances that the last one carried.
+- **Assets.** The year's depreciation, and the gain or loss on a disposal, are what the rule gives, to the sen. The earlier depreciation in the books plus this year's never exceeds the cost, and a loss on a disposal is no more than the value that's left. Unless it's confirmed, the earlier depreciation is within 1,000 rupiah of the scheduled figure. **If the books understate it, the asset can deduct more than its cost over its life,** so start each year from the balances that the last one carried.
 - **The tax** is the rule's rate less its relief, rounded as NOTES.md says, and is between zero and the taxable income.
 - **Prepayments** are each credited once, as their row says. A non-refundable one loses only what's over the tax that's left. What's due or overpaid is the tax less the credits, and an overpayment is no more than the refundable prepayments.
 - **Instalments** follow the four steps and the schedule above. They're worked out whenever the tables have their columns, next year's row has a `return_month`, and the next book year ends by 9999. The new instalment is never negative, and twelve of them never exceed the projected tax. Working them out changes none of this year's figures, nor the assets and losses that are carried, though books are refused if a total for the instalments doesn't fit.
-- **The projected tax** is exactly next year's tax, under the same tables, if its books have the regime and losses that were carried, the regular profit as their fiscal profit, and the turnover of step 3.
-- **Next year's books** keep the first month, the regime and the kind of new loss. They have each asset that wasn't disposed of, changed only by this year's depreciation, what's left of each unexpired loss, and no accounts, prepayments or `filed`. Their `last_instalment` is the new instalment, or none if there are no instalments. Under the same tables, and through the year 9998, they pass every check for a refusal but the one on size.
-- **The return's figures** can be given for any books that are assessed. They're whole numbers, and follow the section above. The accounting profit plus the adjustments is exactly the taxable income, with a `Sen dropped` line only where that needs one. The tax and the instalment are exactly the assessment's. What's due is never less than the assessment's, and what's overpaid is never more.
+- **The projected tax** is exactly next year's tax if that year goes as projected. That means the same tables and regime, the losses that were carried, a fiscal profit equal to this year's regular profit, and the turnover of step 3.
+- **Next year's books** keep the first month, the regime and the kind of new loss. They have each asset that wasn't disposed of, changed only by this year's depreciation, what's left of each unexpired loss, and no accounts, prepayments or `filed`. Their `last_instalment` is the new instalment, or none if there are no instalments. As they're carried, and under the same tables, they can be refused only for a total that doesn't fit or a year after 9998.
+- **The return's figures** can be given for any books that are assessed. They're whole rupiah, worked out [as above](#the-figures-for-the-return). The accounting profit plus the adjustments is exactly the taxable income, and there's a `Sen dropped` line only if they wouldn't add up without it. The tax and the instalment are exactly the assessment's. What's due is never less than the assessment's, and what's overpaid is never more.
 
 ## What's checked at run time
 
@@ -149,8 +149,10 @@ Amounts can't be negative, percentages are from 0 to 100, an asset's earlier dep
 
 - Reading CSV text into rows, passing those to the right table, and telling whether the tables have all, some or none of the columns for instalments.
 - Reading the books from JSON, and refusing a thousands mark there or in a table.
+- Writing the assessment, the return's figures and next year's books as JSON, and reading those books back in.
 - Which reason a refusal gives, its wording, and the account or scheduled figure that it names, and the reason that's given for having no instalments.
-- How the totals for assets and losses are split into lines of the reconciliation, those lines' labels, a loss's legal reference, and the order of the lines and of the list of losses.
+- The amount, label and legal reference on each asset's or loss's own line of the reconciliation, and so of the return. Only those lines' totals are proved.
+- The order of the reconciliation's lines, and the order and legal references in the list of losses.
 - All of the command. On generated books, its JSON is compared with the library's answer, its report and its return are added up as they're printed, and the tax in the two is compared.
 
 The tests also have worked examples of Articles 6(2), 11 and 31E, generated twelve-year histories that are compared with a separate model, and books with 200,000 assets.
