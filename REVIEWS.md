@@ -1,5 +1,59 @@
 # Reviews
 
+## 2027-01-07, a second review of the same code
+
+**Two bugs found, both in reading the tables.** Unless it says otherwise, a case has the sample tables, the year 2024, the regime `resident`, sales of 60,000,000,000 and costs of 50,000,000,000.
+
+### Bug 1: a valid table is refused when a cell has several lines
+
+**Input.** This losses.csv, whose `basis` lists a law and its amendments, one to a line:
+
+```csv
+name,from_year,carry_years,basis
+standard,1995,5,"UU 7/1983;
+UU 7/1991;
+UU 10/1994;
+UU 17/2000;
+UU 36/2008;
+UU 7/2021"
+extended,1995,10,Art. 31A(1)c
+```
+
+**The right answer** is a tax of 2,200,000,000. The file is valid CSV, quoted as a spreadsheet would save it, and has every column that README.md asks for. It gives that tax without the semicolons, or with the cell on one line.
+
+**What the program did.** All four outputs exit with 1 and say `the losses table: there's no column "name"`. That's false, and doesn't lead the specialist to the cell. No books can be assessed with these tables.
+
+It's the same with the commas and semicolons swapped, as Indonesian settings would save the file. In that form, four lines in the last row's `basis` are enough in the sample losses.csv, rates.csv and prepayments.csv, and six in assets.csv. Every case seen was a refusal, and none a wrong figure.
+
+### Bug 2: one invisible character is accepted in a rule's name
+
+This is minor, since the character would have to be pasted in.
+
+**Input.** Add `resident<U+2800>,2024,20,1000,50,4800000000,50000000000,4,x` to rates.csv, where `<U+2800>` is the blank braille cell, which shows as a space.
+
+**The right answer** is a refusal. NOTES.md and README.md both say that a name with an invisible character is refused, and with U+3164 or U+FE0F in that place it is.
+
+**What the program did.** It accepted the table, and charged 2,200,000,000 at the old 22%, though the table appears to say 20%.
+
+### What was tried
+
+- 4,000 rewritings of the sample tables, with either separator, shuffled rows and columns, columns of notes, empty rows, and punctuation and line breaks in the text. Twenty were refused (bug 1), some for a quote on line 1, and the rest gave the example's figures. With spaces for those line breaks, all 4,000 did.
+- Every column left blank in turn, and other ways to write numbers, yes and no, months and disposals. Tables with only a header, or with a spreadsheet's full count of empty rows or columns.
+- The relief's ceiling and a sen over it, an older asset under several first months, and names that try to forge or reorder a line of the report.
+- README.md's library example, in a new project. It builds, proves and prints what README.md says.
+- 500,000 assets in their twentieth year, 100,000 losses of one year, 500,000 foreign credits, and 200,000 accounts under a rule with 100 rows. Each took under two seconds.
+
+### For the owner to decide
+
+Each of these was run, and gave no warning. They're in addition to the earlier review's eight.
+
+1. **An account with neither `debit` nor `credit` counts as zero.** With the sales figure left out, the tax is 0 and there's a loss of 50,000,000,000. A `null` there is refused.
+2. **Next year's books are assessed even if nobody has filled them in.** The example's `--print next-year`, fed straight back, gives a return with no turnover, and carries a loss of 303,125,000.20 and a `last_instalment` of 0 into 2026.
+3. **The same thing entered twice can count twice.** A `pph_25` of 600,000,000 listed twice credits 1,200,000,000. An asset listed as both `A` and `A ` is depreciated twice, and so it is if the ids differ only in case or by a zero-width space.
+4. **Book depreciation isn't checked against the register.** Take a new `group_1` asset of 400,000,000 from 2024-01 on the straight line, and book depreciation of 100,000,000. The tax is 2,178,000,000. It's 2,200,000,000 if the register is left out, and 2,156,000,000 if the account is entered as `deductible_expense`.
+5. **A rate that's written as a fraction is believed.** `22%` is refused, but `0.22`, which is what a spreadsheet has once the percent format is taken off, gives a tax of 22,000,000.
+6. **A thousands mark after four digits is read as a decimal point.** A `pph_25` of `1500.000` credits 1,500. README.md promises the check only from 1 to 999.
+
 ## 2027-01-07, after the return's figures were added
 
 **No bug found.**
