@@ -3,16 +3,7 @@ import ./assessment { Books }
 import ./losses { Loss }
 import ./money { Amount }
 import ./prepayments { Prepayment }
-import ./samples { expense, income, sample_rules, sample_rules_with }
-
-fn usual_books(
-  sales: Amount = 60_000_000_000,
-  costs: Amount = 50_000_000_000,
-  more: [Account] = [],
-) -> Books {
-  lines: List<Account> = [income("revenue", sales), expense("deductible_expense", costs)]
-  Books { year: 2024, regime: "resident", accounts: lines + more }
-}
+import ./samples { income, sample_rules, sample_rules_with, usual_books }
 
 fn figures_of(books: Books) -> ReturnFigures { books.assess(sample_rules()).return_figures() }
 

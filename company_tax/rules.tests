@@ -1,5 +1,7 @@
 import csv
-import ./samples
+import ./assessment { Books }
+import ./money { Rupiah }
+import ./samples { usual_books }
 
 type Title = accounts | assets | losses | rates | prepayments
 
@@ -11,10 +13,11 @@ fn rules_with(title: Title, column: Str, cell: Str, separator: csv.Separator) ->
 
   var writer = csv.Writer.for_programs(separator)
   for row in rows { writer.write_row(row) }
-  text = writer.take_text()
-  Rules.read(name => if name == title.name { text } else { samples.sample_table(name) }) catch _ {
-    return none
-  }
+  rules_with_table(title, writer.take_text()) catch _ { return none }
+}
+
+fn rules_with_table(title: Title, text: Str) -> Rules {
+  Rules.read(name => if name == title.name { text } else { samples.sample_table(name) })
 }
 
 // The columns of amounts and years, where a mark before three digits can only be for thousands.
@@ -108,4 +111,76 @@ test "the balance sheet can't be irregular, since it's no part of the profit" {
   expect samples.sample_rules_with([
     ("accounts", "cash,2009,balance_sheet,,no,yes,"),
   ]) fails BadTable { reason, .. } and reason.contains("the balance sheet can't be irregular")
+}
+
+// The sample rules, with a rate for 2024 on line 7.
+fn with_new_rate(percent: Str, separator: Str = ",", name: Str = "resident") -> Rules {
+  row = "{name},2024,PERCENT,1000,50,4800000000,50000000000,4,x\n"
+  text = (samples.sample_table("rates") + row).replace(",", separator)
+  rules_with_table(:rates, text.replace("PERCENT", percent))
+}
+
+fn tax_under(rules: Rules, books: Books = usual_books()) -> Rupiah {
+  books.assess(rules).charge.tax
+}
+
+test "a rate of 0.22 isn't charged as 0.22%" {
+  (cell, separator, choices) = each(
+    ("0.22", ",", "22% or 0.22%"),
+    ("0.9999", ",", "99.99% or 0.9999%"),
+    ("0,22", ";", "22% or 0,22%"),
+  )
+  expect with_new_rate(cell, separator) fails BadTable { title: "rates", reason }
+    and reason == "percent: is below 1 and has no percent sign, so write {choices}, on line 7"
+}
+
+test "a rate may have a percent sign" {
+  (cell, separator, tax) = each(
+    ("20", ",", 2_000_000_000),
+    ("20%", ",", 2_000_000_000),
+    (" 20% ", ",", 2_000_000_000),
+    ("22.00%", ",", 2_200_000_000),
+    ("0.5%", ",", 50_000_000),
+    ("1", ",", 100_000_000),
+    ("0", ",", 0),
+    ("12,5%", ";", 1_250_000_000),
+  )
+  expect tax_under(with_new_rate(cell, separator)) == Rupiah(tax)
+}
+
+test "a percent sign goes once, straight after a number from 0 to 100" {
+  cell = each("101%", "-1%", "20%%", "%", " %", "20 %", "20\t%", "%20", "0.00001%")
+  expect with_new_rate(cell) fails BadTable { title: "rates", reason }
+    and reason.starts_with("percent: ")
+    and reason.ends_with("on line 7")
+}
+
+test "a fraction is refused even in a row that the books don't use" {
+  (table_title, row, column) = each(
+    ("rates", "listed,2021,19,1000,0.5,0,0,,", "relief_percent"),
+    ("assets", "group_1,2000,4,0.25,50,no,", "straight_line_percent"),
+    ("assets", "group_1,2000,4,25,0.5,no,", "declining_balance_percent"),
+    ("accounts", "donations,2010,disallowed,0.5,no,no,", "percent"),
+  )
+  expect samples.sample_rules_with([(table_title, row)]) fails BadTable { title, reason }
+    and title == table_title
+    and reason.starts_with("{column}: is below 1")
+}
+
+test "half a percent of the donations can be disallowed, and a bare sign doesn't mean all" {
+  rules = samples.sample_rules_with([("accounts", "donations,2010,disallowed,0.5%,no,no,")])
+  result = usual_books(more: [samples.expense("donations", 1_000_000_000)]).assess(rules)
+  expect result.adjustments.map(line => line.amount) == [5_000_000]
+  expect result.charge.tax == 1_981_100_000
+
+  row = "donations,2010,disallowed,{each("%", " % ")},no,no,"
+  expect samples.sample_rules_with([("accounts", row)]) fails BadTable { .. }
+}
+
+test "an amount or a number of years takes no percent sign" {
+  title = each(Title.all)
+  for column in number_columns(title) {
+    expect rules_with(title, column, "5", ',') is not none
+    expect rules_with(title, column, "5%", ',') is none
+  }
 }

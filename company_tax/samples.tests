@@ -2,6 +2,7 @@
 import csv
 import ./money { Amount }
 import ./accounts { Account }
+import ./assessment { Books }
 import ./rules { Rules }
 
 const sample_files = embed "sample_rules/"
@@ -53,4 +54,14 @@ pub fn income(category: Str, credit: Amount) -> Account {
 
 pub fn expense(category: Str, debit: Amount) -> Account {
   Account { name: category, category, debit }
+}
+
+// With the sample rules, their tax is 2,200,000,000.
+pub fn usual_books(
+  sales: Amount = 60_000_000_000,
+  costs: Amount = 50_000_000_000,
+  more: [Account] = [],
+) -> Books {
+  lines: List<Account> = [income("revenue", sales), expense("deductible_expense", costs)]
+  Books { year: 2024, regime: "resident", accounts: lines + more }
 }
