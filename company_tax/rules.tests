@@ -1,15 +1,20 @@
 import csv
 import ./assessment { Books }
-import ./money { Rupiah }
+import ./money { Percent, Rupiah }
 import ./samples { usual_books }
 
 type Title = accounts | assets | losses | rates | prepayments
 
-// Reads the sample rules with another cell in one table's first row. It's none if they're refused.
+// A row that can have something in each of its table's columns.
+fn Title.full_row(self) -> Int {
+  if self is :accounts { 6 } else { 1 }
+}
+
+// Reads the sample rules with another cell in one table's full row. It's none if they're refused.
 fn rules_with(title: Title, column: Str, cell: Str, separator: csv.Separator) -> Rules? {
   var rows = csv.rows(samples.sample_table(title.name), ',')
   at = rows[0].find(column) else panic("the table has that column")
-  rows[1][at] = cell
+  rows[title.full_row()][at] = cell
 
   var writer = csv.Writer.for_programs(separator)
   for row in rows { writer.write_row(row) }
@@ -182,5 +187,76 @@ test "an amount or a number of years takes no percent sign" {
   for column in number_columns(title) {
     expect rules_with(title, column, "5", ',') is not none
     expect rules_with(title, column, "5%", ',') is none
+  }
+}
+
+// These are found by what they take and not by their headings, so any new one is tried too.
+fn percentage_columns() -> List<(Title, Text)> {
+  var found = List<(Title, Text)>()
+  for title in Title.all {
+    for column in csv.rows(samples.sample_table(title.name), ',')[0] {
+      if rules_with(title, column, "1.0001", ',') is not none
+          and rules_with(title, column, "101", ',') is none {
+        found.push((title, column))
+      }
+    }
+  }
+
+  found
+}
+
+const percentages = percentage_columns()
+expect percentages.size >= 5
+
+fn cell_of<Rule: csv.Csv>(rule: Rule, column: Str) -> Text {
+  var writer = csv.Writer.for_programs(',')
+  writer.write_header<Rule>()
+  writer.write_record(rule)
+  rows = csv.rows(writer.take_text(), ',')
+  rows[1][rows[0].find(column) else panic("the rule has that column")]
+}
+
+// What a cell is taken to mean, or none if it's refused.
+fn percent_read(title: Title, column: Str, cell: Str, separator: csv.Separator) -> Percent? {
+  rules = try rules_with(title, column, cell, separator)
+  name = csv.rows(samples.sample_table(title.name), ',')[title.full_row()][0]
+  held = match title {
+    :accounts => cell_of(rules.accounts.in_force(name, 2009), column)
+    :assets => cell_of(rules.assets.in_force(name, 2009), column)
+    :losses => cell_of(rules.losses.in_force(name, 2009), column)
+    :rates => cell_of(rules.rates.in_force(name, 2009), column)
+    :prepayments => cell_of(rules.prepayments.in_force(name, 2009), column)
+  }
+
+  Percent.of(money.Percentage.read(held) else panic("it's a number")) else panic("it's in range")
+}
+
+type Notation = all_places | shortest | no_leading_zero | padded | plus | exponent
+
+fn Notation.write(self, percent: Percent) -> Text {
+  match self {
+    :all_places => percent.text()
+    :shortest => percent.text().without_trailing_zeros()
+    :no_leading_zero => percent.text().trim_prefix("0")
+    :padded => " 0{percent}00"
+    :plus => "+{percent}"
+    :exponent => "{percent.units}E-04"
+  }
+}
+
+type NearOne = money.Percentage where 0 <= it <= 1.0001
+
+test "any percentage is read as it's written, and needs its sign just if it's between 0 and 1" (
+  large: Percent,
+  small: NearOne,
+  notation: Notation,
+) {
+  (separator, mark) = each((csv.Separator(','), "."), (';', ","))
+  percent: Percent = each(large, small)
+  number = notation.write(percent).replace(".", mark)
+  for (title, column) in percentages {
+    expect percent_read(title, column, number, separator)
+      == if 0 < percent < 1 { none } else { percent }
+    expect percent_read(title, column, "{number}%", separator) == percent
   }
 }
