@@ -20,6 +20,7 @@
 12. Working out instalments never changes this year's tax, nor the assets and losses that I carry.
 13. Every amount for my return is a whole number of rupiah.
 14. The tax on my return is exactly the tax in my report.
+15. A percentage above 0 and below 1 is never read from a table unless it has its percent sign.
 
 ## Other rules
 

@@ -61,6 +61,8 @@ An asset's *scheduled figure* is the `depreciated` that would have been carried 
 
 The files are UTF-8. Every row has a `name`, a `from_year` and a `basis`, which is the legal reference to show beside the result. A row holds from its year until a later row with the same name replaces it. Other columns are ignored, but no two may have the same heading. A file that's separated by semicolons has decimal commas. Numbers have no thousands marks, so an amount such as `1.000` or `1,000` is refused.
 
+A percentage may have a percent sign straight after its number, so `22%` is the same as `22`. Other numbers take no sign. One that's above 0 and below 1 is refused unless it has the sign, since a spreadsheet saves 22% as `0.22` once the percent format is taken off. Write `22%` or `0.22%`. **100% that's saved as `1` is still read as 1%.**
+
 A table in which two names differ only in upper and lower case is refused. **Any other misspelling still starts a rule of its own,** so a row named `residnet` leaves the older `resident` row in force.
 
 | File | Its other columns |
@@ -148,6 +150,7 @@ Amounts can't be negative, percentages are from 0 to 100, an asset's earlier dep
 ## What's only tested
 
 - Reading CSV text into rows, passing those to the right table, and telling whether the tables have all, some or none of the columns for instalments.
+- Reading percent signs, and refusing a percentage between 0 and 1 that has none.
 - Reading the books from JSON, and refusing a thousands mark there or in a table.
 - Writing the assessment, the return's figures and next year's books as JSON, and reading those books back in.
 - Which reason a refusal gives, its wording, and the account or scheduled figure that it names, and the reason that's given for having no instalments.

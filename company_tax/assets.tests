@@ -5,7 +5,7 @@ const rules_text = """
   group_1,1995,4,25,50,no,Art. 11
   building,1995,20,5,,yes,Art. 11
   too_fast,1995,4,60,100,no,
-  ancient,0,9999,0.01,,no,
+  ancient,0,9999,0.01%,,no,
   revised,1995,4,25,,no,
   revised,2021,10,10,,no,
   """

@@ -2,7 +2,7 @@
 import csv
 import time { Year }
 import unicode
-import ./money
+import ./money { Percentage }
 
 // Each row holds from its year until a later row with the same name replaces it.
 pub type RuleTable<Rule: Owned> {
@@ -51,6 +51,20 @@ data ThousandsMark { column: Text, line: Int }
 ThousandsMark is Shown {
   fn text(self) -> Text {
     "{@column}: must be written without a thousands mark, on line {@line}"
+  }
+}
+
+// A spreadsheet saves 22% as 0.22 once its percent format is taken off, so that could mean either.
+data BareFraction { column: Text, line: Int, number: Fraction, mark: Text }
+type Fraction = Percentage where 0 < it < 1
+
+BareFraction is Shown {
+  fn text(self) -> Text {
+    choices = [@number * 100, @number].map(
+      percent => percent.text().without_trailing_zeros().replace(".", @mark) + "%"
+    )
+    "{@column}: is below 1 and has no percent sign, so write {choices.join(" or ")}, "
+      + "on line {@line}"
   }
 }
 
@@ -172,6 +186,7 @@ fn read_rows<Rule: Owned + csv.Csv>(text: Str) -> (List<Row<Rule>>, List<Text>) 
     if not optional_columns.has(column) { fail MissingColumn { column } }
   }
 
+  percent_columns = columns.filter(column => is_for_percentages(column))
   while reader.next() {
     if reader.row.all(cell => cell.is_blank()) { continue }
     for column in columns {
@@ -181,15 +196,65 @@ fn read_rows<Rule: Owned + csv.Csv>(text: Str) -> (List<Row<Rule>>, List<Text>) 
     }
 
     key = reader.decode<RowKey>(options)
-    rows.push(Row { key, rule: reader.decode<Rule>(options), line: reader.line })
+    rule = decode_with_signs<Rule>(reader, percent_columns, options)
+    check_no_bare_fraction(reader, percent_columns, options)
+    rows.push(Row { key, rule, line: reader.line })
   }
 
   (rows, absent_columns)
 }
 
+fn is_for_percentages(column: Str) -> Bool { column.ends_with("percent") }
+
+// The decoder takes no percent sign, so a row that has one is decoded from a copy without it.
+fn decode_with_signs<Rule: Owned + csv.Csv>(
+  reader: csv.Reader,
+  percent_columns: [Text],
+  options: csv.RecordOptions,
+) -> Rule {
+  if not percent_columns.any(column => reader.get(column)?.has('%') == true) {
+    return reader.decode<Rule>(options)
+  }
+
+  var writer = csv.Writer.for_programs(',')
+  writer.write_row(reader.names)
+  for at, cell in reader.row {
+    is_percentage = reader.names.get(at) is some(column) and percent_columns.has(column)
+    writer.write_cell(if is_percentage { without_percent_sign(cell) } else { cell })
+  }
+
+  text = writer.take_text()
+  var unsigned = csv.named_reader(text, ',')
+  _ = unsigned.next()
+  unsigned.decode<Rule>(options) catch e { fail csv.RecordError { ..e, line: reader.line } }
+}
+
+// A sign that isn't straight after a number stays, to be refused. A bare % mustn't become a blank.
+fn without_percent_sign(cell: Str) -> Str {
+  if cell.trim().strip_suffix("%") is some(number) and read_number(number) is not none {
+    number
+  } else {
+    cell
+  }
+}
+
+fn check_no_bare_fraction(reader: csv.Reader, percent_columns: [Text], options: csv.RecordOptions)
+    fails BareFraction {
+  for column in percent_columns {
+    cell = reader.get(column) else continue
+    if read_number(cell.trim()) is some(value) and Fraction.of(value) is some(number) {
+      mark = if options.decimal_mark == :comma { "," } else { "." }
+      fail BareFraction { column, line: reader.line, number, mark }
+    }
+  }
+}
+
+// This takes either decimal mark, and leaves the decoder to refuse the wrong one.
+fn read_number(written: Str) -> Percentage? { Percentage.read(written.replace(",", ".")) }
+
 // Text isn't a number, and a percentage can have three decimal places.
 fn has_thousands_mark(column: Str, cell: Str) -> Bool {
-  if column is "name" | "basis" or column.ends_with("percent") { return false }
+  if column is "name" | "basis" or is_for_percentages(column) { return false }
   money.has_thousands_mark(cell.trim())
 }
 

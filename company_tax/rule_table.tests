@@ -33,7 +33,7 @@ data Line { name: Word, from_year: NearYear, percent: Percent }
 test "any rows that are written as CSV give each year the latest rule so far" (lines: List<Line>) {
   var text = "percent,name,from_year\n", written = Map<(Word, Int), Percent>()
   for line in lines {
-    row = "{line.percent},{line.name},{line.from_year}\n"
+    row = "{line.percent}%,{line.name},{line.from_year}\n"
     if written.has((line.name, line.from_year)) {
       expect refusal(text + row).contains("has a second row")
       continue
@@ -143,4 +143,11 @@ test "a name is spelled one way in a table, in any script" (
   } else {
     expect (answer == "accepted") == (year != 2021)
   }
+}
+
+test "a row with a percent sign keeps its other cells, and its line in a refusal" {
+  text = "name,from_year,percent,old_percent,,\n5%,2020,22%,0.25,\"a,\nb%\",%\n"
+  expect levies(text).in_force("5%", 2020).percent == 22
+  expect refusal(text + "base,2020,101%,,,\n")
+    == "the levies table: percent: must be 0 to 100, on line 4"
 }

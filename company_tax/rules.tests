@@ -5,6 +5,18 @@ import ./samples { usual_books }
 
 type Title = accounts | assets | losses | rates | prepayments
 
+// With semicolons, the numbers have decimal commas.
+fn sample_rows(title: Title, separator: csv.Separator) -> List<List<Text>> {
+  var rows = csv.rows(samples.sample_table(title.name), ',')
+  for edit row in rows {
+    for edit cell in row {
+      if separator == ';' and cell.to_float() is not none { cell = cell.replace(".", ",") }
+    }
+  }
+
+  rows
+}
+
 // A row that can have something in each of its table's columns.
 fn Title.full_row(self) -> Int {
   if self is :accounts { 6 } else { 1 }
@@ -12,7 +24,7 @@ fn Title.full_row(self) -> Int {
 
 // Reads the sample rules with another cell in one table's full row. It's none if they're refused.
 fn rules_with(title: Title, column: Str, cell: Str, separator: csv.Separator) -> Rules? {
-  var rows = csv.rows(samples.sample_table(title.name), ',')
+  var rows = sample_rows(title, separator)
   at = rows[0].find(column) else panic("the table has that column")
   rows[title.full_row()][at] = cell
 
