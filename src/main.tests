@@ -719,3 +719,53 @@ test "a return as it's printed adds up, in whole rupiah, to the report's tax" (f
   expect printed.at("due").int() - printed.at("overpaid").int()
     == tax - printed.at("credited").int()
 }
+
+const costs_line = `{"name":"Costs","category":"deductible_expense","debit":50000000000}`
+
+fn books_with(lines: [Str]) -> Text {
+  `{"year":2024,"regime":"resident","accounts":[` + lines.join(",") + "]}"
+}
+
+fn sales_line(amounts: Str = `,"credit":60000000000`) -> Text {
+  `{"name":"Sales","category":"revenue"` + amounts + "}"
+}
+
+fn cash_line(amounts: Str) -> Text { `{"name":"Cash","category":"balance_sheet"` + amounts + "}" }
+
+test "an account with no amount isn't counted as zero" with scenarios {
+  output = each("report", "json", "next-year", "return")
+  (input, message) = each(
+    (books_with([sales_line(""), costs_line]), `"accounts[0]": account Sales`),
+    (books_with([sales_line(), costs_line, cash_line("")]), `"accounts[2]": account Cash`),
+  )
+  with_tool(() => {
+    expect run_command("rules - --print {output}", input: input)
+      == refused("the books: {message} needs a debit or a credit")
+  })
+}
+
+test "a written 0 is an amount, an account may have both, and there may be no accounts"
+    with scenarios {
+  (input, tax) = each(
+    (books_with([sales_line(), costs_line, cash_line(`,"debit":0`)]), 2_200_000_000),
+    (
+      books_with([sales_line(`,"credit":60000000000,"debit":1000000000`), costs_line]),
+      1_980_000_000,
+    ),
+    (books_with([]), 0),
+  )
+  with_tool(() => {
+    expect amounts_beside("Tax due", run_command("rules -", input: input).stdout) == [Rupiah(tax)]
+  })
+}
+
+test "a misspelled or null amount is refused as that, and not as missing" with scenarios {
+  (amounts, message) = each(
+    (`,"credt":1`, `"accounts[0]": line 1: credt isn't allowed here. Did you mean credit?`),
+    (`,"credit":null`, `"accounts[0].credit": is null`),
+  )
+  with_tool(() => {
+    expect run_command("rules -", input: books_with([sales_line(amounts)]))
+      == refused("the books: {message}")
+  })
+}
