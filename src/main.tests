@@ -769,3 +769,47 @@ test "a misspelled or null amount is refused as that, and not as missing" with s
       == refused("the books: {message}")
   })
 }
+
+data TypedLine { is_on_balance_sheet: Bool, debit: Amount?, credit: Amount? }
+
+test "books are read as they're typed, unless an account has no amount" (lines: List<TypedLine>) {
+  var typed = List<Text>(), expected = List<Account>()
+  for at, line in lines {
+    category = if line.is_on_balance_sheet { "balance_sheet" } else { "revenue" }
+    var written = json.object().put("name", "A{at}").put("category", category)
+    if line.debit is some(debit) { written = written.put("debit", debit) }
+    if line.credit is some(credit) { written = written.put("credit", credit) }
+    typed.push(written.finish())
+    expected.push(Account {
+      name: "A{at}",
+      category,
+      debit: line.debit else 0,
+      credit: line.credit else 0,
+    })
+  }
+
+  input = books_with([typed.join(",")])
+  if lines.find_where(line => line.debit is none and line.credit is none) is some(at) {
+    expect Books.read(input) fails json.Error { path, reason, .. }
+      and path == "accounts[{at}]"
+      and "{reason}".contains(" A{at} ")
+  } else {
+    expect Books.read(input).accounts == expected
+  }
+}
+
+// The amounts are found by being numbers, so a list or a field that's added later is tried too.
+test "no entry in the books can leave out its amount" {
+  books = json.parse(example).tree()
+  for list in books.root().entries() {
+    for at, entry in list.value.as_list() else continue {
+      for field in entry.entries() {
+        if field.value.value() is not :number(_) { continue }
+
+        var changed = copy books
+        expect changed.remove_at([list.name, "{at}", field.name]) is not none
+        expect Books.read(changed.json()) fails json.Error { .. }
+      }
+    }
+  }
+}
