@@ -35,7 +35,7 @@ fn main() {
 }
 ```
 
-To read books from JSON, call `Books.read(bytes)`, as the command does. It fails with a `json.Error` that says where the mistake is. `json.decode` would miss thousands marks and misspelled fields.
+To read books from JSON, call `Books.read(bytes)`, as the command does. It fails with a `json.Error` that says where the mistake is. `json.decode` would miss thousands marks, misspelled fields and accounts with no amount. In an `Account` that Stet code builds, a side that's left out is 0.
 
 ## The books
 
@@ -47,13 +47,15 @@ An amount that's written as a whole number from 1 to 999, a point and exactly th
 |-|-|
 | `year`, `first_month` | The tax year, and the month in which its twelve months begin (1 if left out) |
 | `regime` | A name in rates.csv |
-| `accounts` | `name`, `category` (a name in accounts.csv), and `debit` or `credit` |
+| `accounts` | `name`, `category` (a name in accounts.csv), and `debit`, `credit` or both |
 | `assets` | `id`, `class` (a name in assets.csv), `method` (`straight_line` or `declining_balance`), `in_service` (a month), `cost`, `depreciated` (the tax depreciation of earlier years), `is_depreciated_confirmed` (false if left out), and, if it's sold or scrapped this year, `disposal` with `month` and `proceeds` |
 | `losses` | `year`, the unused `amount`, and `kind` (a name in losses.csv, `standard` if left out) |
 | `new_loss_kind` | The kind of this year's loss, if there is one. It's a name in losses.csv even in a year with a profit (`standard` if left out) |
 | `prepayments` | `kind` (a name in prepayments.csv) and `amount` |
 | `filed` | The month in which this return is filed, such as `2025-03`. It's optional, and refused if it's before the next book year |
 | `last_instalment` | The instalment for this year's last month. It's optional |
+
+An account with neither `debit` nor `credit` is refused, whatever its category, and the refusal names it. A written 0 is an amount. **Books with an empty list of accounts are accepted, and assessed as a year with no income or costs,** so fill in next year's books before you assess them. Their assets are still depreciated.
 
 An asset's *scheduled figure* is the `depreciated` that would have been carried into this year, had it been assessed in each book year from its first, with these tables and this `first_month`. An asset that's more than 1,000 rupiah from that is refused, and the refusal gives the figure. If earlier returns really claimed differently, set `is_depreciated_confirmed`, which lifts this check and no other. The mark is carried into next year, and the report shows it. An accepted asset is depreciated from the figure given.
 
@@ -151,7 +153,7 @@ Amounts can't be negative, percentages are from 0 to 100, an asset's earlier dep
 
 - Reading CSV text into rows, passing those to the right table, and telling whether the tables have all, some or none of the columns for instalments.
 - Reading percent signs, and refusing a percentage between 0 and 1 that has none.
-- Reading the books from JSON, and refusing a thousands mark there or in a table.
+- Reading the books from JSON, refusing an account with no amount, and refusing a thousands mark there or in a table.
 - Writing the assessment, the return's figures and next year's books as JSON, and reading those books back in.
 - Which reason a refusal gives, its wording, and the account or scheduled figure that it names, and the reason that's given for having no instalments.
 - The amount, label and legal reference on each asset's or loss's own line of the reconciliation, and so of the return. Only those lines' totals are proved.

@@ -38,10 +38,21 @@ pub data Books {
 pub Books is Json
 
 // Reads JSON that a person may have typed. Unlike `json.decode`, it refuses an amount such as
-// 750.000, and a field that it doesn't know, since either would change the tax in silence.
+// 750.000, an account with no amount, and a field that it doesn't know, since each would change the
+// tax in silence.
 pub fn Books.read(source: [u8]) -> Books fails json.Error {
-  written_amounts.check(source)
-  json.decode_strict<Books>(source)
+  without_amount = written_amounts.check(source)
+  books = json.decode_strict<Books>(source)
+
+  // This comes last, so that a misspelled `credit` is refused for its spelling.
+  if without_amount is some(at) {
+    account = books.accounts.get(at) else panic("both readings have the same accounts")
+    path: LogLine = "accounts[{at}]"
+    reason: LogLine = "account {account.name} needs a debit or a credit"
+    fail json.Error { path: "{path}", reason }.with_logged_path(path)
+  }
+
+  books
 }
 
 pub data Assessment {

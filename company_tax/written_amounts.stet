@@ -11,8 +11,9 @@ fn has_thousands_mark(written: Str) -> Bool {
   money.has_thousands_mark(written)
 }
 
-// A missing amount is left for the real decoder to refuse.
-const zero: WrittenAmount = json.encode_raw(0)
+// Stands for an amount that's left out. A null that's really written is for the real decoder to
+// refuse.
+const missing: WrittenAmount = json.encode_raw<Int?>(none)
 
 // These have just the amounts of Books, and need a field for any that's added there.
 data WrittenBooks {
@@ -20,20 +21,24 @@ data WrittenBooks {
   assets: List<WrittenAsset> = [],
   losses: List<WrittenEntry> = [],
   prepayments: List<WrittenEntry> = [],
-  last_instalment: WrittenAmount = zero,
+  last_instalment: WrittenAmount = missing,
 }
 
-data WrittenAccount { debit: WrittenAmount = zero, credit: WrittenAmount = zero }
+data WrittenAccount { debit: WrittenAmount = missing, credit: WrittenAmount = missing }
 
 data WrittenAsset {
-  cost: WrittenAmount = zero,
-  depreciated: WrittenAmount = zero,
+  cost: WrittenAmount = missing,
+  depreciated: WrittenAmount = missing,
   disposal: WrittenDisposal?,
 }
 
-data WrittenDisposal { proceeds: WrittenAmount = zero }
-data WrittenEntry { amount: WrittenAmount = zero }
+data WrittenDisposal { proceeds: WrittenAmount = missing }
+data WrittenEntry { amount: WrittenAmount = missing }
 
 WrittenBooks is Json
 
-pub fn check(books_json: [u8]) fails json.Error { _ = json.decode<WrittenBooks>(books_json) }
+// Refuses a thousands mark. Returns the position of the first account that has no amount, if any.
+pub fn check(books_json: [u8]) -> Size? fails json.Error {
+  written = json.decode<WrittenBooks>(books_json)
+  written.accounts.find_where(account => account.debit == missing and account.credit == missing)
+}
