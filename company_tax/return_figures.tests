@@ -172,3 +172,40 @@ test "a return adds up, and has an extra line only if it otherwise wouldn't" (
     - stripped.sum(line => line.1)
   expect figures.lines() == stripped + if gap == 0 { [] } else { [(:rounding, gap)] }
 }
+
+fn ReturnFigures.labeled_lines(self) -> List<Text> {
+  @adjustments.map(line => "{line.kind} [{line.subject}] {line.amount}")
+}
+
+const loss_with_sen = Loss { year: 2021, amount: 3_000_000_000.60 }
+
+test "a return with a loss to use still adds up to its fiscal profit" {
+  books = Books { ..usual_books(more: [donations(45_000_750.50)]), losses: [loss_with_sen] }
+  figures = figures_of(books)
+  expect figures.accounting_profit == 9_954_999_249 and figures.fiscal_profit == 10_000_000_000
+  expect figures.taxable_income == 6_999_999_000 and figures.tax == 1_539_999_780
+  expect figures.labeled_lines() == [
+    "disallowed_expense [Donations] 45000750",
+    "rounding [Sen dropped] 1",
+    "loss_used [2021] -3000000000",
+    "rounding [] -999",
+    "rounding [Sen dropped] -1",
+  ]
+}
+
+test "a return with a new loss adds up to its fiscal profit" {
+  figures = figures_of(usual_books(costs: 61_000_000_000, more: List.filled(2, donations(100.50))))
+  expect figures.accounting_profit == -1_000_000_201 and figures.fiscal_profit == -1_000_000_000
+  expect figures.taxable_income == 0
+  expect figures.labeled_lines() == [
+    "disallowed_expense [Donations] 100",
+    "disallowed_expense [Donations] 100",
+    "rounding [Sen dropped] 1",
+    "new_loss [] 1000000000",
+  ]
+}
+
+test "the sen that are dropped after the fiscal profit come last" {
+  expect figures_of(Books { ..usual_books(), losses: [loss_with_sen] }).labeled_lines()
+    == ["loss_used [2021] -3000000000", "rounding [] -999", "rounding [Sen dropped] -1"]
+}
