@@ -115,6 +115,7 @@ pub fn return_is_fit_to_file(books: Books, rules: Rules) -> ProofOnly<Bool> {
   proof_only(
     has_the_totals(figures, assessed)
       and has_the_adjustments(figures.adjustments, assessed)
+      and reaches_its_fiscal_profit(figures)
       and figures.accounting_profit + figures.adjustments.sum(line => line.amount)
         == figures.taxable_income
       and figures.tax * 100 == assessed.charge.tax.units
@@ -123,6 +124,24 @@ pub fn return_is_fit_to_file(books: Books, rules: Rules) -> ProofOnly<Bool> {
       and figures.due * 100 >= assessed.settlement.due.units
       and figures.overpaid * 100 <= assessed.settlement.overpaid.units
   )
+}
+
+// A form can rule off the lines for accounts and assets from those for losses and rounding down,
+// and add up to the fiscal profit there.
+spec fn reaches_its_fiscal_profit(figures: ReturnFigures) -> Bool {
+  any at in 0..=figures.adjustments.size { has_fiscal_profit_at(figures, at) }
+}
+
+spec fn has_fiscal_profit_at(figures: ReturnFigures, at: Int) -> Bool {
+  lines = figures.adjustments
+  0 <= at <= lines.size
+    and lines[..at].all(line => not line.kind.is_after_fiscal_profit or is_sen_dropped(line))
+    and lines[at..].all(line => line.kind.is_after_fiscal_profit)
+    and figures.accounting_profit + lines[..at].sum(line => line.amount) == figures.fiscal_profit
+}
+
+spec fn is_sen_dropped(line: ReturnAdjustment) -> Bool {
+  line.kind is :rounding and line.subject == "Sen dropped"
 }
 
 spec fn has_the_totals(figures: ReturnFigures, assessed: Assessment) -> Bool {
