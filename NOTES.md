@@ -2,7 +2,7 @@
 
 ## Open questions
 
-1. **Where should the return show the rupiah that dropping the sen leaves over?** A profit of 9,954,999,249.50 and donations of 45,000,750.50 make a taxable income of 10,000,000,000, but without their sen they make 9,999,999,999, which breaks rule 1. For now, just when that happens, the return's adjustments end with one more line for the difference, of kind `rounding` and subject `Sen dropped`. No other figure is changed.
+None.
 
 ## Rules that must always hold
 
@@ -21,10 +21,12 @@
 13. Every amount for my return is a whole number of rupiah.
 14. The tax on my return is exactly the tax in my report.
 15. A percentage above 0 and below 1 is never read from a table unless it has its percent sign.
+16. On my return, the accounting profit plus the lines before losses and rounding down is exactly the fiscal profit.
 
 ## Other rules
 
 - Taxable income comes after losses and rounding. Losses used, a new loss and the rounding down are all listed as adjustments, and the subtotal before them is the fiscal profit.
+- Both `Sen dropped` lines look alike. If a return lists no loss or rounding down, as when each is under a rupiah, only its fiscal profit shows which of the two a lone one is.
 - Accounts, rates and prepayments take the tax year's rule, a loss that of the year it arose, and an asset that of the calendar year it went into service.
 - Percentages, depreciation and each step of the relief are rounded to the nearest sen, with a half going away from zero. The tax is then rounded down to whole rupiah.
 - An account's adjustment reverses its balance, whichever side it's on, so releasing a disallowed provision isn't taxed. Adjustments of zero aren't listed.

@@ -127,7 +127,10 @@ The sen are dropped and never rounded up, so 125.99 is 125 and -125.99 is -125. 
 - `credited` is all that was credited for prepayments, added up before the sen are dropped. `due` and `overpaid` are the difference between `tax` and that.
 - `instalment` is next year's new instalment, and is left out if there are no instalments.
 
-**The accounting profit plus the adjustments is always exactly the taxable income.** If dropping the sen would break that, the adjustments end with one more line for the difference, of kind `rounding` and subject `Sen dropped`. It can be positive or negative. The fiscal profit is the result's own without its sen, so it may differ from the sum of the lines that lead to it.
+**The accounting profit plus the lines before losses and rounding down is always exactly the fiscal profit, and plus all the lines it's exactly the taxable income.** Dropping the sen could break that, so there are up to two more lines, of kind `rounding` and subject `Sen dropped`. Each can be positive or negative, and is left out if it would be zero.
+
+1. One comes after the lines for accounts and assets, and before any for losses or rounding down. It brings the total so far to the fiscal profit.
+2. The other comes last, and brings the total to the taxable income.
 
 ## What's proved
 
@@ -135,7 +138,7 @@ The proofs cover the calculation, from books and tables that have been read to t
 
 - **Finding a rule.** A table keeps every row that was read, and refuses two with the same name and year, or with names that differ only in case. The row in force is the latest of its name that has started. Accounts, rates and prepayments take the tax year's row, a loss that of the year it arose, and an asset that of the calendar year it went into service.
 - **Refusals.** Books are refused if any entry has no rule, if the year is out of range, if `filed` is before the next book year, if an asset or a loss breaks a rule in NOTES.md, or if their `replaced_disposal` balances don't add up to zero and no asset has a disposal. The only other refusal is for a total that doesn't fit, which can't happen while the debits, credits, costs, proceeds and prepayments add up to 40 quadrillion rupiah or less. The library's own arithmetic never overflows.
-- **The reconciliation.** Accounting profit plus the listed adjustments is exactly the taxable income. The profit and the turnover are the totals of their accounts, and each account has just the adjustment that its rule gives. The lines for losses, depreciation and disposals add up to the totals of their schedules. A fiscal profit below zero becomes a new loss of that size, and taxable income is rounded down to a multiple of `round_down_to`.
+- **The reconciliation.** Accounting profit plus the listed adjustments is exactly the taxable income. The profit and the turnover are the totals of their accounts, and each account has just the adjustment that its rule gives. The lines for accounts and assets come first, and reach the fiscal profit. The lines for losses, depreciation and disposals add up to the totals of their schedules. A fiscal profit below zero becomes a new loss of that size, and taxable income is rounded down to a multiple of `round_down_to`.
 - **Losses** are used oldest first, never after the period that their rule gives, and never beyond the fiscal profit. Up to that profit, all that can be used is used. Each loss is wholly used, expired or carried into next year.
 - **Assets.** The year's depreciation, and the gain or loss on a disposal, are what the rule gives, to the sen. The earlier depreciation in the books plus this year's never exceeds the cost, and a loss on a disposal is no more than the value that's left. Unless it's confirmed, the earlier depreciation is within 1,000 rupiah of the scheduled figure. **If the books understate it, the asset can deduct more than its cost over its life,** so start each year from the balances that the last one carried.
 - **The tax** is the rule's rate less its relief, rounded as NOTES.md says, and is between zero and the taxable income.
@@ -143,7 +146,7 @@ The proofs cover the calculation, from books and tables that have been read to t
 - **Instalments** follow the four steps and the schedule above. They're worked out whenever the tables have their columns, next year's row has a `return_month`, and the next book year ends by 9999. The new instalment is never negative, and twelve of them never exceed the projected tax. Working them out changes none of this year's figures, nor the assets and losses that are carried, though books are refused if a total for the instalments doesn't fit.
 - **The projected tax** is exactly next year's tax if that year goes as projected. That means the same tables and regime, the losses that were carried, a fiscal profit equal to this year's regular profit, and the turnover of step 3.
 - **Next year's books** keep the first month, the regime and the kind of new loss. They have each asset that wasn't disposed of, changed only by this year's depreciation, what's left of each unexpired loss, and no accounts, prepayments or `filed`. Their `last_instalment` is the new instalment, or none if there are no instalments. As they're carried, and under the same tables, they can be refused only for a total that doesn't fit or a year after 9998.
-- **The return's figures** can be given for any books that are assessed. They're whole rupiah, worked out [as above](#the-figures-for-the-return). The accounting profit plus the adjustments is exactly the taxable income, and there's a `Sen dropped` line only if they wouldn't add up without it. The tax and the instalment are exactly the assessment's. What's due is never less than the assessment's, and what's overpaid is never more.
+- **The return's figures** can be given for any books that are assessed. They're whole rupiah, worked out [as above](#the-figures-for-the-return). The accounting profit plus the lines before losses and rounding down is exactly the fiscal profit, and plus all the lines it's exactly the taxable income. Each `Sen dropped` line is there only if its total would be missed without it. The tax and the instalment are exactly the assessment's. What's due is never less than the assessment's, and what's overpaid is never more.
 
 ## What's checked at run time
 
@@ -157,7 +160,7 @@ Amounts can't be negative, percentages are from 0 to 100, an asset's earlier dep
 - Writing the assessment, the return's figures and next year's books as JSON, and reading those books back in.
 - Which reason a refusal gives, its wording, and the account or scheduled figure that it names, and the reason that's given for having no instalments.
 - The amount, label and legal reference on each asset's or loss's own line of the reconciliation, and so of the return. Only those lines' totals are proved.
-- The order of the reconciliation's lines, and the order and legal references in the list of losses.
+- The order of the reconciliation's lines on each side of the fiscal profit, and the order and legal references in the list of losses.
 - All of the command. On generated books, its JSON is compared with the library's answer, its report and its return are added up as they're printed, and the tax in the two is compared.
 
 The tests also have worked examples of Articles 6(2), 11 and 31E, generated twelve-year histories that are compared with a separate model, and books with 200,000 assets.

@@ -44,3 +44,21 @@ pub spec fn total_of(lines: [Adjustment], kind: AdjustmentKind) -> Rupiah {
 pub spec fn total_to_fiscal_profit(lines: [Adjustment]) -> Rupiah {
   lines.sum(line => if line.kind.is_after_fiscal_profit { 0 } else { line.amount })
 }
+
+pub spec fn count_to_fiscal_profit(lines: [Adjustment]) -> Int {
+  lines.count(line => not line.kind.is_after_fiscal_profit)
+}
+
+// The lines for accounts and assets all come before those for losses and rounding down.
+pub spec fn is_in_two_stages(lines: [Adjustment]) -> Bool {
+  cut = count_to_fiscal_profit(lines)
+  lines[..cut].all(line => not line.kind.is_after_fiscal_profit)
+    and lines[cut..].all(line => line.kind.is_after_fiscal_profit)
+}
+
+pub proof fn stages_are_found_again(first: [Adjustment], second: [Adjustment]) {
+  require first.all(line => not line.kind.is_after_fiscal_profit)
+  require second.all(line => line.kind.is_after_fiscal_profit)
+  claim count_to_fiscal_profit(first + second) == first.size
+  claim is_in_two_stages(first + second)
+}

@@ -90,6 +90,9 @@ pub fn Books.assess(self, rules: Rules) -> Assessment
     result.accounting_profit + result.adjustments.sum(line => line.amount) == result.taxable_income
   }
 
+  // The lines reach the fiscal profit first, and go on from there to the taxable income.
+  claim if succeeds { return_figures.adds_up(result) }
+
   claim if succeeds { follows_the_accounts(result, self, rules) }
   claim if succeeds { lists_each_loss(result, self, rules) }
   claim if succeeds {
@@ -190,6 +193,10 @@ pub fn Books.assess(self, rules: Rules) -> Assessment
     adjustment.unless_zero(:new_loss, new_loss) + adjustment.unless_zero(:rounding, -rounded_off)
   proof totals_come_from_their_own_parts(
     summary.adjustments, asset_lines, loss_lines, closing_lines,
+  )
+  proof adjustment.stages_are_found_again(
+    summary.adjustments + asset_lines,
+    loss_lines + closing_lines,
   )
   adjustments = summary.adjustments + asset_lines + loss_lines + closing_lines
 

@@ -30,13 +30,14 @@ pub fn in_whole_rupiah(assessed: Assessment) -> ReturnFigures fails TooLarge {
   claim succeeds == (credited_total(assessed).units <= Int.max_value())
   claim if succeeds { has_the_totals(result, assessed) }
   claim if succeeds and adds_up(assessed) { has_the_adjustments(result.adjustments, assessed) }
+  claim if succeeds and adds_up(assessed) { reaches_its_fiscal_profit(result) }
   claim if succeeds and adds_up(assessed) {
     result.accounting_profit + result.adjustments.sum(line => line.amount) == result.taxable_income
   }
 
   tax = drop_sen(assessed.charge.tax)
   credited = drop_sen(money.total(assessed.settlement.credits, line => line.credited))
-  ReturnFigures {
+  figures = ReturnFigures {
     year: assessed.year,
     turnover: drop_sen(assessed.turnover),
     accounting_profit: drop_sen(assessed.accounting_profit),
@@ -49,19 +50,50 @@ pub fn in_whole_rupiah(assessed: Assessment) -> ReturnFigures fails TooLarge {
     overpaid: max(credited - tax, 0),
     instalment: assessed.instalments.map(plan => drop_sen(plan.monthly)),
   }
+
+  prove if adds_up(assessed) {
+    splits_at(
+      figures.adjustments,
+      first_stage_size(assessed),
+      figures.fiscal_profit - figures.accounting_profit,
+    )
+  }
+
+  figures
 }
 
 fn whole_adjustments(assessed: Assessment) -> List<ReturnAdjustment> {
   claim if adds_up(assessed) { has_the_adjustments(result, assessed) }
   claim if adds_up(assessed) {
+    splits_at(
+      result,
+      first_stage_size(assessed),
+      whole_part(assessed.fiscal_profit) - whole_part(assessed.accounting_profit),
+    )
+  }
+
+  claim if adds_up(assessed) {
     whole_part(assessed.accounting_profit) + result.sum(line => line.amount)
       == whole_part(assessed.taxable_income)
   }
 
-  var lines = whole_lines(assessed.adjustments)
+  lines = assessed.adjustments
+  cut = lines.count(line => not line.kind.is_after_fiscal_profit)
+  whole_stage(assessed.accounting_profit, lines[..cut], assessed.fiscal_profit)
+    + whole_stage(assessed.fiscal_profit, lines[cut..], assessed.taxable_income)
+}
 
-  // Without this line, the profit and the adjustments might miss the taxable income.
-  left_over = rupiah_in_dropped_sen(assessed)
+// A stage is the lines that lead from one of the reconciliation's totals to the next.
+fn whole_stage(start: Rupiah, exact: [Adjustment], end: Rupiah) -> List<ReturnAdjustment> {
+  claim if leads_to(start, exact, end) { is_the_stage(result, start, exact, end) }
+  claim if leads_to(start, exact, end) {
+    whole_part(start) + result.sum(line => line.amount) == whole_part(end)
+  }
+
+  var lines = whole_lines(exact)
+
+  // Without this line, the stage might miss its total.
+  left_over = rupiah_in_dropped_sen(start, exact, end)
   if left_over != 0 {
     lines.push(ReturnAdjustment {
       kind: :rounding,
@@ -88,13 +120,11 @@ fn whole_lines(lines: [Adjustment]) -> List<ReturnAdjustment> {
 }
 
 // The reconciliation is exact, so the sen that are dropped from it net to whole rupiah.
-fn rupiah_in_dropped_sen(assessed: Assessment) -> Int {
-  claim if adds_up(assessed) { result == shortfall(assessed) }
-  claim result.abs() <= assessed.adjustments.size + 1
+fn rupiah_in_dropped_sen(start: Rupiah, lines: [Adjustment], end: Rupiah) -> Int {
+  claim if leads_to(start, lines, end) { result == shortfall(start, lines, end) }
+  claim result.abs() <= lines.size + 1
 
-  sen = sen_of(assessed.accounting_profit)
-    + assessed.adjustments.sum(line => sen_of(line.amount))
-    - sen_of(assessed.taxable_income)
+  sen = sen_of(start) + lines.sum(line => sen_of(line.amount)) - sen_of(end)
   sen / 100
 }
 
@@ -129,15 +159,16 @@ pub fn return_is_fit_to_file(books: Books, rules: Rules) -> ProofOnly<Bool> {
 // A form can rule off the lines for accounts and assets from those for losses and rounding down,
 // and add up to the fiscal profit there.
 spec fn reaches_its_fiscal_profit(figures: ReturnFigures) -> Bool {
-  any at in 0..=figures.adjustments.size { has_fiscal_profit_at(figures, at) }
+  any at in 0..=figures.adjustments.size {
+    splits_at(figures.adjustments, at, figures.fiscal_profit - figures.accounting_profit)
+  }
 }
 
-spec fn has_fiscal_profit_at(figures: ReturnFigures, at: Int) -> Bool {
-  lines = figures.adjustments
+spec fn splits_at(lines: [ReturnAdjustment], at: Int, subtotal: Int) -> Bool {
   0 <= at <= lines.size
     and lines[..at].all(line => not line.kind.is_after_fiscal_profit or is_sen_dropped(line))
     and lines[at..].all(line => line.kind.is_after_fiscal_profit)
-    and figures.accounting_profit + lines[..at].sum(line => line.amount) == figures.fiscal_profit
+    and lines[..at].sum(line => line.amount) == subtotal
 }
 
 spec fn is_sen_dropped(line: ReturnAdjustment) -> Bool {
@@ -157,23 +188,45 @@ spec fn has_the_totals(figures: ReturnFigures, assessed: Assessment) -> Bool {
     and figures.instalment == assessed.instalments.map(plan => whole_part(plan.monthly))
 }
 
-// The assessment's own lines come first. There's one more only if they miss the taxable income.
+// The lines are the stage up to the fiscal profit, and then the one up to the taxable income.
 spec fn has_the_adjustments(lines: [ReturnAdjustment], assessed: Assessment) -> Bool {
-  kept = assessed.adjustments.filter(line => whole_part(line.amount) != 0)
-  gap = shortfall(assessed)
-  lines.size == kept.size + (if gap == 0 { 0 } else { 1 })
+  exact = assessed.adjustments
+  cut = adjustment.count_to_fiscal_profit(exact)
+  at = first_stage_size(assessed)
+  at <= lines.size
+    and is_the_stage(lines[..at], assessed.accounting_profit, exact[..cut], assessed.fiscal_profit)
+    and is_the_stage(lines[at..], assessed.fiscal_profit, exact[cut..], assessed.taxable_income)
+}
+
+// The assessment's own lines come first. There's one more only if they miss the stage's total.
+spec fn is_the_stage(
+  lines: [ReturnAdjustment],
+  start: Rupiah,
+  exact: [Adjustment],
+  end: Rupiah,
+) -> Bool {
+  kept = exact.filter(line => whole_part(line.amount) != 0)
+  gap = shortfall(start, exact, end)
+  lines.size == stage_size(start, exact, end)
     and (every at, line in kept { is_copy_of(lines[at], line) })
     and (if gap != 0 {
-      last = lines[kept.size]
-      last.kind is :rounding and last.subject == "Sen dropped" and last.amount == gap
+      is_sen_dropped(lines[kept.size]) and lines[kept.size].amount == gap
     })
 }
 
-// How far the profit and the adjustments fall short of the taxable income, once all lose their sen.
-spec fn shortfall(assessed: Assessment) -> Int {
-  whole_part(assessed.taxable_income)
-    - whole_part(assessed.accounting_profit)
-    - assessed.adjustments.sum(line => whole_part(line.amount))
+spec fn first_stage_size(assessed: Assessment) -> Int {
+  cut = adjustment.count_to_fiscal_profit(assessed.adjustments)
+  stage_size(assessed.accounting_profit, assessed.adjustments[..cut], assessed.fiscal_profit)
+}
+
+spec fn stage_size(start: Rupiah, exact: [Adjustment], end: Rupiah) -> Int {
+  kept = exact.filter(line => whole_part(line.amount) != 0)
+  kept.size + (if shortfall(start, exact, end) == 0 { 0 } else { 1 })
+}
+
+// How far one total and the lines fall short of the next total, once all lose their sen.
+spec fn shortfall(start: Rupiah, lines: [Adjustment], end: Rupiah) -> Int {
+  whole_part(end) - whole_part(start) - lines.sum(line => whole_part(line.amount))
 }
 
 spec fn is_copy_of(whole: ReturnAdjustment, exact: Adjustment) -> Bool {
@@ -183,9 +236,16 @@ spec fn is_copy_of(whole: ReturnAdjustment, exact: Adjustment) -> Bool {
     and whole.amount == whole_part(exact.amount)
 }
 
-spec fn adds_up(assessed: Assessment) -> Bool {
-  assessed.accounting_profit + assessed.adjustments.sum(line => line.amount)
-    == assessed.taxable_income
+pub spec fn adds_up(assessed: Assessment) -> Bool {
+  lines = assessed.adjustments
+  cut = adjustment.count_to_fiscal_profit(lines)
+  adjustment.is_in_two_stages(lines)
+    and leads_to(assessed.accounting_profit, lines[..cut], assessed.fiscal_profit)
+    and leads_to(assessed.fiscal_profit, lines[cut..], assessed.taxable_income)
+}
+
+spec fn leads_to(start: Rupiah, lines: [Adjustment], end: Rupiah) -> Bool {
+  start + lines.sum(line => line.amount) == end
 }
 
 spec fn credited_total(assessed: Assessment) -> Rupiah {

@@ -102,14 +102,14 @@ test "a return that would be a rupiah short lists that rupiah" {
   expect figures.adjustments[1] == sen_dropped(1)
 }
 
-test "what the sen come to is listed last, and can be negative or more than a rupiah" {
+test "what the sen come to can be negative or more than a rupiah" {
   interest = List.filled(3, income("deposit_interest", 100.90))
   figures = figures_of(usual_books(sales: 60_000_000_125, more: interest))
   expect figures.accounting_profit == 10_000_000_427 and figures.fiscal_profit == 10_000_000_125
   expect figures.lines()
     == List.filled(3, (AdjustmentKind.separately_taxed_income, -100))
-      + [(:rounding, -125), (:rounding, -2)]
-  expect figures.adjustments[4] == sen_dropped(-2)
+      + [(:rounding, -2), (:rounding, -125)]
+  expect figures.adjustments[3] == sen_dropped(-2)
 }
 
 test "adjustments that each come to zero aren't lost together" {
@@ -144,7 +144,13 @@ fn by_hand(amount: Rupiah) -> Int {
   amount.text().cut('.').0.to_int() else panic("it's a number")
 }
 
-test "a return adds up, and has an extra line only if it otherwise wouldn't" (
+fn stage_by_hand(start: Rupiah, exact: [Adjustment], end: Rupiah) -> List<(AdjustmentKind, Int)> {
+  stripped = exact.map(line => (line.kind, by_hand(line.amount))).filter(line => line.1 != 0)
+  gap = by_hand(end) - by_hand(start) - stripped.sum(line => line.1)
+  stripped + if gap == 0 { [] } else { [(:rounding, gap)] }
+}
+
+test "a return adds up to each total, with an extra line only where it otherwise wouldn't" (
   entries: List<Entry>,
   loss_sen: u32,
 ) {
@@ -165,12 +171,11 @@ test "a return adds up, and has an extra line only if it otherwise wouldn't" (
   expect figures.accounting_profit + figures.adjustments.sum(line => line.amount)
     == figures.taxable_income
 
-  stripped =
-    result.adjustments.map(line => (line.kind, by_hand(line.amount))).filter(line => line.1 != 0)
-  gap = by_hand(result.taxable_income)
-    - by_hand(result.accounting_profit)
-    - stripped.sum(line => line.1)
-  expect figures.lines() == stripped + if gap == 0 { [] } else { [(:rounding, gap)] }
+  earlier = result.adjustments.filter(line => line.kind is not :loss_used | :new_loss | :rounding)
+  later = result.adjustments.filter(line => line.kind is :loss_used | :new_loss | :rounding)
+  expect figures.lines()
+    == stage_by_hand(result.accounting_profit, earlier, result.fiscal_profit)
+      + stage_by_hand(result.fiscal_profit, later, result.taxable_income)
 }
 
 fn ReturnFigures.labeled_lines(self) -> List<Text> {

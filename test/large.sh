@@ -31,7 +31,7 @@ grep -qF "\"due\": $due.00" out
 "$PROGRAM" "$rules" books.json --print next-year > out
 [ "$(grep -cF '"depreciated": 500000.00' out)" = "$count" ]
 
-# Each gift drops 67 sen, and the return's last adjustment has what they come to.
+# Each gift drops 67 sen, and the return's Sen dropped line has what they come to.
 "$PROGRAM" "$rules" books.json --print return > out
 grep -qF "\"due\": $due," out
 grep -A 2 -F '"Sen dropped"' out | grep -q "\"amount\": $(((count * 67 + 99) / 100))$"
