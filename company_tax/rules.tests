@@ -1,5 +1,6 @@
 import csv
 import ./assessment { Books }
+import ./losses { Loss }
 import ./money { Percent, Rupiah }
 import ./samples { usual_books }
 
@@ -271,4 +272,25 @@ test "any percentage is read as it's written, and needs its sign just if it's be
       == if 0 < percent < 1 { none } else { percent }
     expect percent_read(title, column, "{number}%", separator) == percent
   }
+}
+
+const amended_losses = """
+  name,from_year,carry_years,basis
+  standard,1995,5,"UU 7/1983;
+  UU 7/1991;
+  UU 10/1994;
+  UU 17/2000;
+  UU 36/2008;
+  UU 7/2021"
+  extended,1995,10,Art. 31A(1)c
+
+  """
+
+test "a basis may list a law and its amendments, one to a line" {
+  swapped = amended_losses.replace(",", "|").replace(";", ",").replace("|", ";")
+  rules = rules_with_table(:losses, each(amended_losses, swapped))
+  expect tax_under(rules) == 2_200_000_000
+
+  loss = Loss { year: 2021, amount: 1_000_000_000 }
+  expect tax_under(rules, Books { ..usual_books(), losses: [loss] }) == 1_980_000_000
 }
