@@ -1,7 +1,10 @@
 import csv
+import time { YearMonth }
 import ./assessment { Books }
+import ./assets { Asset }
 import ./losses { Loss }
 import ./money { Percent, Rupiah }
+import ./prepayments { Prepayment }
 import ./samples { usual_books }
 
 type Title = accounts | assets | losses | rates | prepayments
@@ -293,4 +296,68 @@ test "a basis may list a law and its amendments, one to a line" {
 
   loss = Loss { year: 2021, amount: 1_000_000_000 }
   expect tax_under(rules, Books { ..usual_books(), losses: [loss] }) == 1_980_000_000
+}
+
+table Piece | written: Str {
+  comma     | ","
+  semicolon | ";"
+  tab       | "\t"
+  bar       | "|"
+  quote     | "\""
+  percent   | "%"
+  lf        | "\n"
+  cr        | "\r"
+  words     | "UU 7/1983"
+  number    | "0.220"
+  heading   | "name"
+}
+
+// A note is a line that's repeated, as in a list of amendments.
+data Note { pieces: List<Piece>, lines: Int where 1 <= it <= 25 }
+
+fn Note.text(self) -> Text {
+  List.filled(@lines, @pieces.map(piece => piece.written).join("")).join("\n")
+}
+
+// A sample table with the note as each row's basis, and as all of a column of its own.
+fn with_notes(title: Str, note: Str, is_note_first: Bool, separator: csv.Separator) -> Text {
+  var writer = csv.Writer.for_programs(separator)
+  for at, row in take sample_rows(Title.from_name(title) else panic("it's a table"), separator) {
+    var cells = row
+    if at > 0 { cells[cells.size - 1] = note }
+    cells.insert(if is_note_first { 0 } else { cells.size }, if at == 0 { "{note}?" } else { note })
+    writer.write_row(cells)
+  }
+
+  writer.take_text()
+}
+
+// The books need a rule from each table.
+fn figures_under(rules: Rules) -> List<Rupiah> {
+  press = Asset {
+    id: "Press",
+    class: "group_2",
+    method: :straight_line,
+    in_service: YearMonth { year: 2024, month: 1 },
+    cost: 800_000_000,
+    depreciated: 0,
+  }
+
+  result = Books {
+    ..usual_books(more: [samples.expense("donations", 1_000_000)]),
+    assets: [press],
+    losses: [Loss { year: 2021, amount: 1_000_000_000 }],
+    prepayments: [Prepayment { kind: "pph_25", amount: 5_000_000 }],
+  }.assess(rules)
+
+  result.adjustments.map(line => line.amount) + [result.settlement.due]
+}
+
+test "no basis or note gets a table refused, or changes a figure" (
+  note: Note,
+  is_note_first: Bool,
+) {
+  separator: csv.Separator = each(',', ';', '\t', '|')
+  rules = Rules.read(title => with_notes(title, note.text(), is_note_first, separator))
+  expect figures_under(rules) == figures_under(samples.sample_rules())
 }
