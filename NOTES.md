@@ -22,6 +22,7 @@ None.
 14. The tax on my return is exactly the tax in my report.
 15. A percentage above 0 and below 1 is never read from a table unless it has its percent sign.
 16. On my return, the accounting profit plus the lines before losses and rounding down is exactly the fiscal profit.
+17. The punctuation and line breaks in a properly quoted `basis` or note never get a table refused, or change a figure.
 
 ## Other rules
 

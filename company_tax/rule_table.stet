@@ -170,8 +170,10 @@ spec fn RuleTable.history(self, name: Str) -> [Version<Rule>] {
 
 // Returns the rows, and those of Rule's optional columns that the text doesn't have.
 fn read_rows<Rule: Owned + csv.Csv>(text: Str) -> (List<Row<Rule>>, List<Text>) {
+  columns = csv.column_names<RowKey>() + csv.column_names<Rule>()
+
   // A spreadsheet with Indonesian settings saves semicolons and decimal commas.
-  separator = csv.guess_separator(text)
+  separator = separator_of(text, columns)
   options = csv.RecordOptions {
     allow_missing: optional_columns,
     trim_cells: true,
@@ -180,7 +182,6 @@ fn read_rows<Rule: Owned + csv.Csv>(text: Str) -> (List<Row<Rule>>, List<Text>) 
 
   var reader = csv.named_reader(text, separator), rows = List<Row<Rule>>()
   reader.rename_columns(name => name.trim())
-  columns = csv.column_names<RowKey>() + csv.column_names<Rule>()
   absent_columns = columns.filter(column => not reader.names.has(column))
   for column in absent_columns {
     if not optional_columns.has(column) { fail MissingColumn { column } }
@@ -202,6 +203,20 @@ fn read_rows<Rule: Owned + csv.Csv>(text: Str) -> (List<Row<Rule>>, List<Text>) 
   }
 
   (rows, absent_columns)
+}
+
+const separators: [csv.Separator] = [',', ';', '\t', '|']
+
+// Picks the one that finds the most of these columns in the header, or else the most headings.
+// `csv.guess_separator` looks at the rows too, where the punctuation in a cell can mislead it.
+fn separator_of(text: Str, columns: [Text]) -> csv.Separator {
+  separators.max_by(separator => {
+    var reader = csv.reader(text, separator)
+
+    // If no separator can read the header, reading the table will say why.
+    _ = reader.next() catch _ { return (0, 0) }
+    (columns.count(column => reader.row.any(heading => heading.trim() == column)), reader.row.size)
+  }) else never
 }
 
 fn is_for_percentages(column: Str) -> Bool { column.ends_with("percent") }

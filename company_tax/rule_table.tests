@@ -151,3 +151,22 @@ test "a row with a percent sign keeps its other cells, and its line in a refusal
   expect refusal(text + "base,2020,101%,,,\n")
     == "the levies table: percent: must be 0 to 100, on line 4"
 }
+
+test "a header with quotes, or a note's heading with other separators, is read" {
+  header = each(
+    "\u{feff}\"name\";\"from_year\";\"percent\";\"note\"",
+    "\n\nname;from_year;percent;law,name,year,article,page",
+  )
+  expect levies("{header}\nbase;2020;12,5;a,b,c,d,e\n").in_force("base", 2020).percent == 12.5
+}
+
+test "a mistake in the header is named truly, whatever the separator" {
+  (header, reason) = each(
+    ("name,year,percent", `no column "from_year"`),
+    ("Name,from_year,percent", `no column "name"`),
+    (`"nama","tahun","persen"`, `no column "name"`),
+    ("name,from_year,percent,percent", "on line 1"),
+    (`name,from_year,per"cent`, "contains a quote, on line 1"),
+  )
+  expect refusal(header.replace(",", each(",", ";", "\t", "|"))).contains(reason)
+}
