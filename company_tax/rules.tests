@@ -361,3 +361,17 @@ test "no basis or note gets a table refused, or changes a figure" (
   rules = Rules.read(title => with_notes(title, note.text(), is_note_first, separator))
   expect figures_under(rules) == figures_under(samples.sample_rules())
 }
+
+test "a new rate whose name has a blank braille cell doesn't leave the old one in force" {
+  blank = each("\u{3164}", "\u{2800}")
+  name = each("{blank}resident", "resi{blank}dent", "resident{blank}", Text(blank))
+  expect with_new_rate("20", name: name) fails BadTable {
+    title: "rates",
+    reason: "name: has a character that can't be seen, on line 7",
+  }
+}
+
+test "a regime's name may have a plain space" {
+  books = Books { ..usual_books(), regime: "low rate" }
+  expect tax_under(with_new_rate("20", name: "low rate"), books) == 2_000_000_000
+}
