@@ -86,11 +86,27 @@ test "a new rate whose name was pasted with a no-break space doesn't leave the o
     == "the levies table: name: has a character that can't be seen, on line 3"
 }
 
-// Some blank letters and marks, and every space, control and formatting character.
+// Unicode classes these as letters, marks or symbols, though they're drawn as nothing or as a gap.
+const drawn_blank: [Char] = [
+  '\u{34f}',    // Combining grapheme joiner
+  '\u{115f}',   // Hangul choseong filler
+  '\u{1160}',   // Hangul jungseong filler
+  '\u{2800}',   // Braille pattern blank
+  '\u{3164}',   // Hangul filler
+  '\u{fe0f}',   // Variation selector 16
+  '\u{ffa0}',   // Halfwidth Hangul filler
+  '\u{fffc}',   // Object replacement character
+  '\u{13441}',  // Egyptian hieroglyph full blank
+  '\u{13442}',  // Egyptian hieroglyph half blank
+  '\u{16fe4}',  // Khitan small script filler
+  '\u{1d159}',  // Musical symbol null notehead
+]
+
+// Those, and every space, control, formatting and ignorable character.
 fn unseen_chars() -> List<Char> {
-  var chars: List<Char> = ['\u{34f}', '\u{115f}', '\u{3164}', '\u{fe0f}']
-  for category in ["Z", "Cc", "Cf"] {
-    ranges = unicode.category_ranges(category) else panic("it's a category")
+  var chars = copy drawn_blank
+  for property in ["Z", "Cc", "Cf", "Default_Ignorable_Code_Point"] {
+    ranges = unicode.property_ranges(property) else panic("it's a property")
     for range in ranges.chunks(2) {
       for code in range[0]..=range[1] { chars.push(Char.of(u32(code)) else panic("it's a Char")) }
     }
@@ -112,7 +128,7 @@ test "a row that looks as if it replaces another either does, or is refused" {
 }
 
 test "a name may have spaces, punctuation and letters of any script" {
-  name = each("PPh 4(2) – sewa", "café", "法人税")
+  name = each("PPh 4(2) – sewa", "café", "法人税", "⠏⠏⠓")
   expect levies("name,from_year,percent\n{name},2020,22\n").in_force(name, 2020).percent == 22
 }
 
