@@ -34,7 +34,7 @@ None.
 - A balance-sheet category can't be irregular or turnover, and such a row is refused.
 - Lines of the trial balance may repeat a name, and just add up. It needn't balance.
 - Names in the books must match the tables exactly, including case. An unknown field in the books is refused.
-- Plain spaces around a table's cell are dropped. A name with any other kind of space, or with an invisible character, is refused.
+- Plain spaces around a table's cell are dropped.
 - A book year that starts from January to July is named for the year it starts in, and any other for the year it ends in. Every year has twelve months.
 - Depreciation counts the month an asset goes into service, and not the month of its disposal.
 - Under either method, whatever value is left is written off in the year that the useful life ends, even if earlier years claimed too little. An asset that still has value after that year is refused.

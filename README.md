@@ -67,6 +67,14 @@ A percentage may have a percent sign straight after its number, so `22%` is the 
 
 A table in which two names differ only in upper and lower case is refused. **Any other misspelling still starts a rule of its own,** so a row named `residnet` leaves the older `resident` row in force.
 
+A name with an invisible character is refused too. These count as invisible:
+
+- every space but the plain one, and every control, formatting, private-use or unassigned character
+- what Unicode calls default ignorable, such as the Hangul filler U+3164 and the variation selectors
+- six that are drawn blank: the blank braille cell U+2800, the object replacement character U+FFFC, the hieroglyphic blanks U+13441 and U+13442, the Khitan filler U+16FE4 and the null notehead U+1D159.
+
+**A letter that only looks like another still starts a rule of its own,** as a Cyrillic `е` in `resident` would.
+
 | File | Its other columns |
 |-|-|
 | accounts.csv | `treatment` is `ordinary`, `disallowed`, `separately_taxed`, `exempt`, `replaced` (book depreciation, which the asset register replaces), `replaced_disposal` (book results on disposals, which it replaces too) or `balance_sheet` (no part of profit). `percent` is how much is disallowed, separately taxed or exempt, and blank means all. `is_turnover` says whether it counts toward the relief's limits, and `is_irregular` whether instalments leave it out |
@@ -150,7 +158,7 @@ The proofs cover the calculation, from books and tables that have been read to t
 
 ## What's checked at run time
 
-Amounts can't be negative, percentages are from 0 to 100, an asset's earlier depreciation is within its cost, a rule's name has no invisible characters, and a row of accounts.csv can't contradict itself. JSON or CSV that breaks one of these is refused. Stet code that builds such a value panics.
+Amounts can't be negative, percentages are from 0 to 100, an asset's earlier depreciation is within its cost, a rule's name has none of the invisible characters above, and a row of accounts.csv can't contradict itself. JSON or CSV that breaks one of these is refused. Stet code that builds such a value panics.
 
 ## What's only tested
 

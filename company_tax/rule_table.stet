@@ -21,9 +21,19 @@ type Name = Text
   where not it.is_empty(), "can't be blank",
     is_all_visible(it), "has a character that can't be seen"
 
+// These are drawn blank, though Unicode calls them printable and not ignorable. README.md names
+// them.
+const blank_signs: [Char] = [
+  '\u{2800}', '\u{fffc}', '\u{13441}', '\u{13442}', '\u{16fe4}', '\u{1d159}',
+]
+
 // The plain space counts as visible, and no other space does.
 fn is_all_visible(text: Str) -> Bool {
-  text.chars.all(char => unicode.is_printable(char) and not unicode.is_default_ignorable(char))
+  text.chars.all(char => {
+    unicode.is_printable(char)
+      and not unicode.is_default_ignorable(char)
+      and not blank_signs.has(char)
+  })
 }
 
 // The columns that every table has. The rule is decoded apart from these, because with a generic
