@@ -59,6 +59,11 @@ pub spec fn is_in_two_stages(lines: [Adjustment]) -> Bool {
 pub proof fn stages_are_found_again(first: [Adjustment], second: [Adjustment]) {
   require first.all(line => not line.kind.is_after_fiscal_profit)
   require second.all(line => line.kind.is_after_fiscal_profit)
-  claim count_to_fiscal_profit(first + second) == first.size
-  claim is_in_two_stages(first + second)
+
+  spec lines = first + second
+  spec cut = count_to_fiscal_profit(lines)
+  claim cut == first.size
+  claim is_in_two_stages(lines)
+  claim lines[..cut].sum(line => line.amount) == first.sum(line => line.amount)
+  claim lines[cut..].sum(line => line.amount) == second.sum(line => line.amount)
 }
