@@ -231,7 +231,8 @@ fn separator_of(text: Str, columns: [Text]) -> csv.Separator {
 
 fn is_for_percentages(column: Str) -> Bool { column.ends_with("percent") }
 
-// The decoder takes no percent sign, so a row that has one is decoded from a copy without it.
+// The decoder takes no percent sign, so a rule that has one is decoded from a copy of its cells
+// without it.
 fn decode_with_signs<Rule: Owned + csv.Csv>(
   reader: csv.Reader,
   percent_columns: [Text],
@@ -241,11 +242,12 @@ fn decode_with_signs<Rule: Owned + csv.Csv>(
     return reader.decode<Rule>(options)
   }
 
+  columns = csv.column_names<Rule>().filter(column => reader.names.has(column))
   var writer = csv.Writer.for_programs(',')
-  writer.write_row(reader.names)
-  for at, cell in reader.row {
-    is_percentage = reader.names.get(at) is some(column) and percent_columns.has(column)
-    writer.write_cell(if is_percentage { without_percent_sign(cell) } else { cell })
+  writer.write_row(columns)
+  for column in columns {
+    cell = reader.get(column) else continue
+    writer.write_cell(if is_for_percentages(column) { without_percent_sign(cell) } else { cell })
   }
 
   text = writer.take_text()
