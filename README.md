@@ -63,7 +63,7 @@ An asset's *scheduled figure* is the `depreciated` that would have been carried 
 
 The files are UTF-8. Every row has a `name`, a `from_year` and a `basis`, which is the legal reference to show beside the result. A row holds from its year until a later row with the same name replaces it. Other columns are ignored, but no two may have the same heading. The header alone decides whether a file is separated by commas, semicolons, tabs or bars, so a quoted `basis` or note can have any punctuation and line breaks. A file that's separated by semicolons has decimal commas. Numbers have no thousands marks, so an amount such as `1.000` or `1,000` is refused.
 
-A percentage may have a percent sign straight after its number, so `22%` is the same as `22`. Other numbers take no sign. One that's above 0 and below 1 is refused unless it has the sign, since a spreadsheet saves 22% as `0.22` once the percent format is taken off. Write `22%` or `0.22%`. **100% that's saved as `1` is still read as 1%.**
+A percentage may have a percent sign straight after its number, so `22%` is the same as `22`. Other numbers take no percent sign. A percentage that's above 0 and below 1 is refused unless it has the sign, since a spreadsheet saves 22% as `0.22` once the percent format is taken off. Write `22%` or `0.22%`. **100% that's saved as `1` is still read as 1%.**
 
 A table in which two names differ only in upper and lower case is refused. **Any other misspelling still starts a rule of its own,** so a row named `residnet` leaves the older `resident` row in force.
 
