@@ -6,23 +6,18 @@ None.
 
 ## Rules that must always hold
 
-1. My accounting profit plus the listed adjustments is exactly my taxable income, on my return too.
-2. My losses are used oldest first, never after they expire and never beyond the year's profit.
-3. No loss goes missing or counts twice: all of it is used, expired or carried into next year.
-4. An asset's tax depreciation, over all its years, never exceeds its cost, if my books give the earlier years' figure truly.
-5. My tax is never negative or more than my taxable income, and no prepayment is credited twice.
-6. Nothing is guessed: if the tables have no rule for an entry, I get a refusal and not a figure.
-7. No asset is assessed from earlier depreciation that's more than 1,000 rupiah from its scheduled figure, unless I've confirmed it.
-8. Under the same tables, next year's books are never refused for a figure that this year carried.
-9. A book result on disposals is never replaced when my register has no disposal. The result is the net of those accounts.
-10. If next year's books, as carried, turn out to have my regular profit as their fiscal profit, and the turnover that was projected, their tax is exactly my projected tax.
-11. My new instalment is never negative, and twelve of them never exceed my projected tax.
-12. Working out instalments never changes this year's tax, nor the assets and losses that I carry.
-13. Every amount for my return is a whole number of rupiah.
-14. The tax on my return is exactly the tax in my report.
-15. A percentage above 0 and below 1 is never read from a table unless it has its percent sign.
-16. On my return, the accounting profit plus the lines before losses and rounding down is exactly the fiscal profit.
-17. The punctuation and line breaks in a properly quoted `basis` or note never get a table refused, or change a figure.
+1. My accounting profit plus the lines before losses and rounding down is exactly my fiscal profit, and plus all the listed adjustments it's exactly my taxable income. That holds on my return too.
+2. My losses are used oldest first, never after they expire and never beyond the year's profit. None goes missing or counts twice: all of each is used, expired or carried into next year.
+3. An asset's tax depreciation, over all its years, never exceeds its cost, if my books give the earlier years' figure truly. No asset is assessed from a figure that's more than 1,000 rupiah from its scheduled one, unless I've confirmed it.
+4. My tax is never negative or more than my taxable income, and no entry in my list of prepayments is credited twice.
+5. Nothing is guessed: if the tables have no rule for an entry, I get a refusal and not a figure.
+6. Under the same tables, next year's books are never refused for a figure that this year carried.
+7. A book result on disposals is never replaced when my register has no disposal. The result is the net of those accounts.
+8. If next year's books, as carried, turn out to have my regular profit as their fiscal profit, and the turnover that was projected, their tax is exactly my projected tax.
+9. My new instalment is never negative, and twelve of them never exceed my projected tax. This year's tax, and the assets and losses that I carry, don't depend on whether I have instalments.
+10. Every amount on my return is a whole number of rupiah, and its tax is exactly the tax in my report.
+11. A percentage above 0 and below 1 is never read from a table unless it has its percent sign.
+12. The punctuation and line breaks in a properly quoted `basis` or note never get a table refused, or change a figure.
 
 ## Other rules
 
