@@ -1,4 +1,4 @@
-import ./samples { expense, income, sample_rules }
+import ./samples { expense, income, sample_rules, usual_books }
 
 fn books_of(year: Year, take lines: List<Account>) -> Books {
   Books { year, regime: "resident", accounts: lines }
@@ -233,6 +233,21 @@ test "an asset's schedule follows the company's book years" {
   books = Books { ..books_of(2024, []), assets: [truck(2024, 7), press] }
   expect assess(Books { ..books, first_month: 4 }).assets[1].depreciation == 175_000_000
   expect assess(books) fails OffSchedule { id: "press", scheduled } and scheduled == 400_000_000
+}
+
+test "assets whose ids differ only in case, spaces or unseen characters are each depreciated" {
+  asset = Asset { ..truck(2024, 1), id: "A", class: "group_1", cost: 400_000_000 }
+  twin = Asset { ..asset, id: each("a", "A ", "A\u{200b}") }
+  result = assess(Books { ..usual_books(), assets: [asset, twin] })
+  expect result.assets.map(entry => entry.depreciation) == [100_000_000, 100_000_000]
+  expect result.charge.tax == 2_156_000_000
+}
+
+test "book depreciation is added back even if the register is empty" {
+  result = assess(usual_books(more: [expense("book_depreciation", 100_000_000)]))
+  expect result.accounting_profit == 9_900_000_000
+  expect result.adjustments.map(line => line.amount) == [100_000_000]
+  expect result.charge.tax == 2_200_000_000
 }
 
 const sales = Account { name: "Sales", category: "revenue", credit: 1_000_000_000 }

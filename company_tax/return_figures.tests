@@ -85,6 +85,12 @@ test "the credits are added up before their sen are dropped" {
   expect figures.instalment == 174_999_999
 }
 
+test "a prepayment that's listed twice is credited twice" {
+  paid = Prepayment { kind: "pph_25", amount: 600_000_000 }
+  figures = figures_of(Books { ..usual_books(), prepayments: [paid, paid] })
+  expect figures.credited == 1_200_000_000 and figures.due == 1_000_000_000
+}
+
 test "a listed company's return has no instalment" {
   figures = figures_of(Books { ..usual_books(), regime: "listed" })
   expect figures.tax == 1_900_000_000 and figures.adjustments.is_empty()
@@ -213,4 +219,17 @@ test "a return with a new loss adds up to its fiscal profit" {
 test "the sen that are dropped after the fiscal profit come last" {
   expect figures_of(Books { ..usual_books(), losses: [loss_with_sen] }).labeled_lines()
     == ["loss_used [2021] -3000000000", "rounding [] -999", "rounding [Sen dropped] -1"]
+}
+
+test "a loss of under a rupiah can leave the sen that are dropped as the only line" {
+  books = Books {
+    ..usual_books(sales: 60_000_000_000.20),
+    regime: "exact",
+    losses: [Loss { year: 2021, amount: 0.50 }],
+  }
+
+  rules = sample_rules_with([("rates", "exact,2020,22,0.01,0,0,0,,")])
+  figures = books.assess(rules).return_figures()
+  expect figures.fiscal_profit == 10_000_000_000 and figures.adjustments == [sen_dropped(-1)]
+  expect figures.taxable_income == 9_999_999_999 and figures.tax == 2_199_999_999
 }

@@ -198,6 +198,15 @@ test "half a percent of the donations can be disallowed, and a bare sign doesn't
   expect samples.sample_rules_with([("accounts", row)]) fails BadTable { .. }
 }
 
+test "a row with a percent sign keeps the signs, commas and quotes in its basis" {
+  row = `donations,2024,disallowed,40%,no,no,"40%, see ""PP 93"""`
+  rules = samples.sample_rules_with([("accounts", row)])
+  result = usual_books(more: [samples.expense("donations", 1_000_000_000)]).assess(rules)
+  expect result.adjustments.map(line => (line.amount, line.basis))
+    == [(400_000_000, `40%, see "PP 93"`)]
+  expect result.charge.tax == 2_068_000_000
+}
+
 test "an amount or a number of years takes no percent sign" {
   title = each(Title.all)
   for column in number_columns(title) {

@@ -146,6 +146,20 @@ test "a table that's wrong is refused, and one that's missing exits with 2" with
   })
 }
 
+test "a row with several mistakes is refused for one of them" with scenarios {
+  (row, reason) = each(
+    (",2024,0.22,1.000,101,0,0,4,x", "round_down_to: must be written without a thousands mark"),
+    (",2024,0.22,1000,101,0,0,4,x", "name: can't be blank"),
+    ("resident,2024,0.22,1000,101,0,0,4,x", "relief_percent: must be 0 to 100"),
+  )
+  with_tool(() => {
+    rates = scenarios.read_file("rules/rates.csv") else panic("it's a sample table")
+    write_file("rules/rates.csv", concat([rates, "{row}\n"]))
+    expect run_command("rules -", input: trading_books())
+      == refused("the rates table: {reason}, on line 7")
+  })
+}
+
 test "output that's lost exits with 3" with scenarios {
   with_tool(() => {
     process = start_command("rules books.json")
@@ -767,6 +781,35 @@ test "a misspelled or null amount is refused as that, and not as missing" with s
   with_tool(() => {
     expect run_command("rules -", input: books_with([sales_line(amounts)]))
       == refused("the books: {message}")
+  })
+}
+
+test "a thousands mark is refused before an account with no amount" with scenarios {
+  with_tool(() => {
+    lines = [sales_line(), costs_line, cash_line("")].join(",")
+    expect run_with(`"accounts":[` + lines + `],"last_instalment":750.000`)
+      == refused(`the books: "last_instalment": ` + mark_reason)
+  })
+}
+
+test "a null isn't taken for an empty list" with scenarios {
+  list = each("accounts", "assets", "losses", "prepayments")
+  with_tool(() => {
+    accounts = if list == "accounts" {
+      ""
+    } else {
+      `"accounts":[` + "{sales_line()},{costs_line}],"
+    }
+
+    expect run_with("{accounts}\"{list}\":null") == refused("the books: \"{list}\": is null")
+  })
+}
+
+test "the month of filing and the last instalment may be null" with scenarios {
+  field = each("filed", "last_instalment")
+  with_tool(() => {
+    printed = run_with(`"accounts":[` + "{sales_line()},{costs_line}],\"{field}\":null").stdout
+    expect amounts_beside("Tax due", printed) == [2_200_000_000]
   })
 }
 
