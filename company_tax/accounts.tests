@@ -1,4 +1,5 @@
 import ./rule_table { BadTable, NoRule }
+import ./table_csv { read_table }
 
 const header = "name,from_year,treatment,percent,is_turnover,basis\n"
 const rows = """
@@ -14,7 +15,7 @@ const rows = """
   """
 
 fn summary_of(accounts: [Account], year: Year = 2021) -> AccountSummary {
-  summarize(accounts, RuleTable<AccountRule>.read("accounts", header + rows), year)
+  summarize(accounts, read_table<AccountRule>("accounts", header + rows).rules, year)
 }
 
 fn account(category: Str, debit: Amount = 0, credit: Amount = 0) -> Account {
@@ -69,5 +70,5 @@ test "a row that contradicts itself is refused" {
     "a,2009,replaced_disposal,50,no,",
     "a,2009,balance_sheet,,yes,",
   )
-  expect RuleTable<AccountRule>.read("accounts", header + row) fails BadTable { .. }
+  expect read_table<AccountRule>("accounts", header + row) fails BadTable { .. }
 }

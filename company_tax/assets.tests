@@ -1,4 +1,5 @@
 import ./rule_table { NoRule }
+import ./table_csv { read_table }
 
 const rules_text = """
   name,from_year,life_years,straight_line_percent,declining_balance_percent,is_disposal_taxed_separately,basis
@@ -17,7 +18,7 @@ fn machine(cost: Amount, in_service: YearMonth, method: Method = :straight_line)
 }
 
 fn one_year(asset: Asset, start: YearMonth) -> AssetYear {
-  depreciate_all([asset], RuleTable<AssetRule>.read("assets", rules_text), start)[0]
+  depreciate_all([asset], read_table<AssetRule>("assets", rules_text).rules, start)[0]
 }
 
 // Returns each year's depreciation, carrying the asset from one year into the next.
@@ -100,7 +101,7 @@ test "an asset that can't be right is refused" {
 
   expect depreciate_all(
     [asset, asset],
-    RuleTable<AssetRule>.read("assets", rules_text),
+    read_table<AssetRule>("assets", rules_text).rules,
     start,
   ) fails BadAsset { fault: :listed_twice, .. }
 }

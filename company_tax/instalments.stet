@@ -67,7 +67,7 @@ pub fn add_to(edit this_year: Assessment, books: Books, rules: Rules, start: Yea
   claim if is_small_enough(old this_year, books) { never fails TooLarge }
   claim if succeeds { follow_the_rules(this_year, books, rules, start) }
 
-  if not rules.has_instalment_columns() { return }
+  if not rules.has_instalment_columns { return }
 
   next_rate = rules.rates.in_force(books.regime, this_year.next_year.year)
   return_month = next_rate.return_month else {
@@ -94,7 +94,7 @@ pub spec fn follow_the_rules(
   start: YearMonth,
 ) -> Bool {
   found = rules.rates.find(books.regime, result.next_year.year)
-  are_expected = rules.has_instalment_columns()
+  are_expected = rules.has_instalment_columns
     and found?.return_month is not none
     and (start.year < 9999 or start.month == 1)
   (result.instalments is not none) == are_expected

@@ -1,4 +1,5 @@
 import ./rule_table { NoRule }
+import ./table_csv { read_table }
 
 const rules_text = """
   name,from_year,carry_years,basis
@@ -10,7 +11,7 @@ const rules_text = """
 fn loss(year: Year, amount: Amount, kind: Str = "standard") -> Loss { Loss { year, kind, amount } }
 
 fn relief(losses: [Loss], year: Year, profit: Amount) -> List<LossYear> {
-  relieve(losses, RuleTable<LossRule>.read("losses", rules_text), year, profit)
+  relieve(losses, read_table<LossRule>("losses", rules_text).rules, year, profit)
 }
 
 // Returns each loss's year, and how much of it was used, expired and carried.

@@ -1,4 +1,5 @@
 import ./rule_table { NoRule }
+import ./table_csv { read_table }
 
 const rules_text = """
   name,from_year,credit,basis
@@ -11,7 +12,7 @@ const rules_text = """
 fn outcome(tax: Amount, paid: [(Str, Amount)]) -> (List<Rupiah>, Rupiah, Rupiah) {
   prepayments = paid.map(((kind, amount)) => Prepayment { kind, amount })
   settlement =
-    settle(tax, prepayments, RuleTable<PrepaymentRule>.read("prepayments", rules_text), 2024)
+    settle(tax, prepayments, read_table<PrepaymentRule>("prepayments", rules_text).rules, 2024)
   (settlement.credits.map(line => Rupiah(line.credited)), settlement.due, settlement.overpaid)
 }
 

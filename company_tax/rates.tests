@@ -1,4 +1,5 @@
 import ./rule_table { BadTable, RuleTable }
+import ./table_csv { read_table }
 
 fn rule(percent: Percent) -> RateRule {
   RateRule {
@@ -47,7 +48,7 @@ test "a step of 1.000, which is how Indonesians write a thousand, isn't read as 
     name,from_year,percent,round_down_to,relief_percent,relief_turnover,relief_ceiling,basis
     resident,2020,22,1.000,50,4800000000,50000000000,
     """
-  expect RuleTable<RateRule>.read("rates", text) fails BadTable {
+  expect read_table<RateRule>("rates", text) fails BadTable {
     reason: "round_down_to: must be written without a thousands mark, on line 2",
     ..,
   }

@@ -1,10 +1,11 @@
 import unicode
 import ./money { Percent }
+import ./table_csv { read_table }
 
 data Levy { percent: Percent }
 Levy is csv.Csv
 
-fn levies(text: Str) -> RuleTable<Levy> { RuleTable<Levy>.read("levies", text) }
+fn levies(text: Str) -> RuleTable<Levy> { read_table<Levy>("levies", text).rules }
 
 fn refusal(text: Str) -> Text {
   _ = levies(text) catch e { return "{e}" }

@@ -99,8 +99,8 @@ fn rules_without(columns: [Str]) -> Rules {
 }
 
 test "tables have all the columns for instalments, or none" {
-  expect rules_without([]).has_instalment_columns()
-  expect not samples.rules_without_instalments().has_instalment_columns()
+  expect rules_without([]).has_instalment_columns
+  expect not samples.rules_without_instalments().has_instalment_columns
 }
 
 test "tables with only some of the columns for instalments are refused, naming a missing one" {
