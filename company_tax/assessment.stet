@@ -4,6 +4,7 @@ import time { Month, Year, YearMonth }
 import ./accounts { Account, MissingDisposal }
 import ./adjustment { Adjustment }
 import ./assets { Asset, AssetYear, BadAsset, OffSchedule }
+import ./books_json
 import ./instalments { FiledTooEarly, Instalments, NoInstalments }
 import ./losses { BadLoss, Loss, LossYear }
 import ./money { Amount, Rupiah, TooLarge }
@@ -12,7 +13,6 @@ import ./rates { Charge }
 import ./return_figures { ReturnFigures }
 import ./rule_table { NoRule }
 import ./rules as rule_set { Rules }
-import ./written_amounts
 
 pub data YearOutOfRange {}
 
@@ -40,20 +40,7 @@ pub Books is Json
 // Reads JSON that a person may have typed. Unlike `json.decode`, it refuses an amount such as
 // 750.000, an account with no amount, and a field that it doesn't know, since each would change the
 // tax in silence.
-pub fn Books.read(source: [u8]) -> Books fails json.Error {
-  without_amount = written_amounts.check(source)
-  books = json.decode_strict<Books>(source)
-
-  // This comes last, so that a misspelled `credit` is refused for its spelling.
-  if without_amount is some(at) {
-    account = books.accounts.get(at) else panic("both readings have the same accounts")
-    path: LogLine = "accounts[{at}]"
-    reason: LogLine = "account {account.name} needs a debit or a credit"
-    fail json.Error { path: "{path}", reason }.with_logged_path(path)
-  }
-
-  books
-}
+pub fn Books.read(source: [u8]) -> Books fails json.Error { books_json.read_books(source) }
 
 pub data Assessment {
   year: Year,
