@@ -5,7 +5,7 @@ import ./accounts { Account, MissingDisposal }
 import ./adjustment { Adjustment }
 import ./assets { Asset, AssetYear, BadAsset, OffSchedule }
 import ./books_json
-import ./instalments { FiledTooEarly, Instalments, NoInstalments }
+import ./instalments { FiledTooEarly, Instalments, NoInstalments, ThisYear }
 import ./losses { BadLoss, Loss, LossYear }
 import ./money { Amount, Rupiah, TooLarge }
 import ./prepayments { Prepayment, Settlement }
@@ -139,9 +139,7 @@ pub fn Books.assess(self, rules: Rules) -> Assessment
     result.settlement.credits.sum(line => line.credited).units <= Int.max_value()
   }
 
-  claim if succeeds {
-    instalments.follow_the_rules(result, self, rules, book_year_start(@year + 1, @first_month))
-  }
+  claim if succeeds { has_its_instalments(result, self, rules) }
 
   // Nobody is asked to pay more in advance than the tax that's expected.
   claim if succeeds and result.instalments is some(plan) { 0 <= plan.monthly * 12 <= plan.tax }
@@ -196,7 +194,30 @@ pub fn Books.assess(self, rules: Rules) -> Assessment
   )
   proof losses.carried_losses_are_valid(loss_years, @losses_with(new_loss), rules.losses, year)
   charge = rate.charge(taxable_income, summary.turnover)
-  var assessed = Assessment {
+  settlement = prepayments.settle(charge.tax, @prepayments, rules.prepayments, year)
+
+  carried_losses = loss_years.filter_map(entry => entry.carried_forward())
+  this_year = ThisYear {
+    fiscal_profit,
+    assets: asset_years,
+    carried_losses,
+    credits: settlement.credits,
+  }
+
+  (plan, why_no_instalments) = instalments.work_out(this_year, self, rules, next_start)
+
+  next_year = Books {
+    ..self,
+    year: year + 1,
+    accounts: [],
+    assets: asset_years.filter_map(entry => entry.carried_forward()),
+    losses: carried_losses,
+    prepayments: [],
+    filed: none,
+    last_instalment: plan?.monthly,
+  }
+
+  Assessment {
     year,
     turnover: summary.turnover,
     accounting_profit: summary.profit,
@@ -204,23 +225,13 @@ pub fn Books.assess(self, rules: Rules) -> Assessment
     fiscal_profit,
     taxable_income,
     charge,
-    settlement: prepayments.settle(charge.tax, @prepayments, rules.prepayments, year),
+    settlement,
     assets: asset_years,
     losses: loss_years,
-    next_year: Books {
-      ..self,
-      year: year + 1,
-      accounts: [],
-      assets: asset_years.filter_map(entry => entry.carried_forward()),
-      losses: loss_years.filter_map(entry => entry.carried_forward()),
-      prepayments: [],
-      filed: none,
-      last_instalment: none,
-    },
+    instalments: plan,
+    why_no_instalments,
+    next_year,
   }
-
-  instalments.add_to(edit assessed, self, rules, next_start)
-  assessed
 }
 
 // If next year brings the regular profit and the projected turnover, its tax is the projected tax.
@@ -325,6 +336,22 @@ spec fn closes_with_the_new_loss_and_rounding(result: Assessment, step: rates.St
   adjustment.total_of(result.adjustments, :new_loss) == max(-result.fiscal_profit, 0)
     and -step < adjustment.total_of(result.adjustments, :rounding) <= 0
     and result.taxable_income.units % step.units == 0
+}
+
+// They're worked out from the result's own figures, and next year's books have the new one.
+spec fn has_its_instalments(result: Assessment, books: Books, rules: Rules) -> Bool {
+  require books.year < 9999
+
+  this_year = ThisYear {
+    fiscal_profit: result.fiscal_profit,
+    assets: result.assets,
+    carried_losses: result.next_year.losses,
+    credits: result.settlement.credits,
+  }
+
+  start = book_year_start(books.year + 1, books.first_month)
+  instalments.follow_the_rules(result.instalments, this_year, books, rules, start)
+    and result.next_year.last_instalment == result.instalments?.monthly
 }
 
 // Next year's books are the same company's. Nothing that belongs to this year is counted again.

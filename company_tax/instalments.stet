@@ -2,12 +2,12 @@
 import json { Json }
 import time { Month, YearMonth }
 import ./accounts
-import ./assessment { Assessment, Books }
-import ./assets
+import ./assessment { Books }
+import ./assets { AssetYear }
 import ./irregular_item { IrregularItem }
-import ./losses
+import ./losses { Loss }
 import ./money { Amount, Rupiah, TooLarge }
-import ./prepayments
+import ./prepayments { Credit }
 import ./rates { RateRule }
 import ./rules as rule_set { Rules }
 
@@ -43,64 +43,106 @@ FiledTooEarly is Shown {
   }
 }
 
-// Adds the instalments, if there are any, to the assessment of these books. The next book year
-// begins with `start`.
-pub fn add_to(edit this_year: Assessment, books: Books, rules: Rules, start: YearMonth) {
-  require this_year.instalments is none, this_year.next_year.last_instalment is none
+// The results of this year that next year's instalments depend on.
+pub data ThisYear {
+  fiscal_profit: Rupiah,
+  assets: [AssetYear],
+  carried_losses: [Loss],
+  credits: [Credit],
+}
 
-  // This year's tax, and the assets and losses that are carried, stay as they were.
-  claim this_year == Assessment {
-    ..old this_year,
-    instalments: this_year.instalments,
-    why_no_instalments: this_year.why_no_instalments,
-    next_year: Books {
-      ..old this_year.next_year,
-      last_instalment: this_year.next_year.last_instalment,
-    },
-  }
+// Returns the instalments for the book year that begins with `start`, or else the reason that there
+// are none. It returns neither if the tables have no columns for instalments.
+pub fn work_out(
+  this_year: ThisYear,
+  books: Books,
+  rules: Rules,
+  start: YearMonth,
+) -> (Instalments?, NoInstalments?) {
+  require books.year < 9999
 
-  claim if rules.rates.find(books.regime, this_year.next_year.year) is not none
+  claim if rules.rates.find(books.regime, books.year + 1) is not none
       and accounts.have_rules(books.accounts, rules.accounts, books.year) {
     succeeds or fails TooLarge
   }
 
-  claim if is_small_enough(old this_year, books) { never fails TooLarge }
-  claim if succeeds { follow_the_rules(this_year, books, rules, start) }
+  claim if is_small_enough(this_year, books) { never fails TooLarge }
+  claim if succeeds { follow_the_rules(result.0, this_year, books, rules, start) }
 
-  if not rules.has_instalment_columns { return }
+  if not rules.has_instalment_columns { return (none, none) }
+  next_rate = rules.rates.in_force(books.regime, books.year + 1)
+  return_month = next_rate.return_month else return (none, :no_return_month)
+  last = start.plus_months(11) else return (none, :past_last_month)
 
-  next_rate = rules.rates.in_force(books.regime, this_year.next_year.year)
-  return_month = next_rate.return_month else {
-    this_year.why_no_instalments = :no_return_month
-    return
+  irregular = accounts.irregular_items(books.accounts, rules.accounts, books.year)
+    + assets.irregular_items(this_year.assets)
+  regular_profit = this_year.fiscal_profit.checked_sub(money.total(irregular, item => item.amount))
+    else fail TooLarge {}
+
+  // Like a fiscal loss, a regular one has to fit as a positive amount.
+  if Rupiah(0).checked_sub(regular_profit) is none { fail TooLarge {} }
+
+  profit = max(regular_profit, 0)
+  taken_off = losses.total_up_to(this_year.carried_losses, profit)
+  income = profit - taken_off - next_rate.rounded_off(profit - taken_off)
+  turnover = accounts.regular_turnover(books.accounts, rules.accounts, books.year)
+  tax = next_rate.charge(income, turnover).tax
+
+  credits = prepayments.lowering_instalments(this_year.credits, rules.prepayments, books.year)
+  monthly = whole_twelfth(max(tax - credits, 0))
+  plan = Instalments {
+    irregular,
+    regular_profit,
+    losses: taken_off,
+    income,
+    turnover,
+    tax,
+    credits,
+    monthly,
+    months: schedule(books, start, last, return_month, monthly),
   }
 
-  last = start.plus_months(11) else {
-    this_year.why_no_instalments = :past_last_month
-    return
-  }
-
-  var plan = work_out(this_year, books, rules, next_rate)
-  plan.months = schedule(books, start, last, return_month, plan.monthly)
-  this_year.next_year.last_instalment = plan.monthly
-  this_year.instalments = plan
+  (plan, none)
 }
+
+// The new instalment starts when the return is filed, or when it's due if that's earlier.
+fn schedule(
+  books: Books,
+  start: YearMonth,
+  last: YearMonth,
+  return_month: Month,
+  monthly: Amount,
+) -> List<Instalment> {
+  require start.months_until(last) == 11
+  claim is_the_schedule(result, books, start, return_month, monthly)
+
+  start.through(last).map(month => {
+    is_due = start.months_until(month) + 1 >= return_month
+    is_filed = books.filed is some(filed) and filed <= month
+    Instalment { month, amount: if is_due or is_filed { monthly } else { books.last_instalment } }
+  })
+}
+
+// Rounds down to whole rupiah.
+fn whole_twelfth(amount: Amount) -> Amount { amount.div(12, :down).round(0, :down) else never }
 
 // There are instalments whenever next year's row has a return month, and its months can be written.
 pub spec fn follow_the_rules(
-  result: Assessment,
+  instalments: Instalments?,
+  this_year: ThisYear,
   books: Books,
   rules: Rules,
   start: YearMonth,
 ) -> Bool {
-  found = rules.rates.find(books.regime, result.next_year.year)
+  require books.year < 9999
+
+  found = rules.rates.find(books.regime, books.year + 1)
   are_expected = rules.has_instalment_columns
     and found?.return_month is not none
     and (start.year < 9999 or start.month == 1)
-  (result.instalments is not none) == are_expected
-    and result.next_year.last_instalment == result.instalments?.monthly
-    and (if result.instalments is some(plan) and found is some(next_rate) {
-      follow_the_steps(plan, result, books, rules, next_rate)
+  (instalments is not none) == are_expected
+    and (if instalments is some(plan) and found is some(next_rate) {
+      follow_the_steps(plan, this_year, books, rules, next_rate)
         and next_rate.return_month is some(return_month)
         and is_the_schedule(plan.months, books, start, return_month, plan.monthly)
     })
@@ -108,7 +150,7 @@ pub spec fn follow_the_rules(
 
 spec fn follow_the_steps(
   plan: Instalments,
-  this_year: Assessment,
+  this_year: ThisYear,
   books: Books,
   rules: Rules,
   next_rate: RateRule,
@@ -118,13 +160,12 @@ spec fn follow_the_steps(
   profit = max(plan.regular_profit, 0)
   plan.irregular == items
     and plan.regular_profit == this_year.fiscal_profit - plan.irregular.sum(item => item.amount)
-    and plan.losses == min(this_year.next_year.losses.sum(loss => loss.amount), profit)
+    and plan.losses == min(this_year.carried_losses.sum(loss => loss.amount), profit)
     and 0 <= profit - plan.losses - plan.income < next_rate.round_down_to
     and plan.income.units % next_rate.round_down_to.units == 0
     and plan.turnover == accounts.regular_turnover_of(books.accounts, rules.accounts, books.year)
     and plan.tax == rates.tax_on(next_rate, plan.income, plan.turnover)
-    and plan.credits
-      == prepayments.lowering_total(this_year.settlement.credits, rules.prepayments, books.year)
+    and plan.credits == prepayments.lowering_total(this_year.credits, rules.prepayments, books.year)
     and 0 <= max(plan.tax - plan.credits, 0) - plan.monthly * 12 < 12
     and plan.monthly.units % 100 == 0
 }
@@ -149,68 +190,9 @@ spec fn is_the_schedule(
   }
 }
 
-spec fn is_small_enough(this_year: Assessment, books: Books) -> Bool {
+spec fn is_small_enough(this_year: ThisYear, books: Books) -> Bool {
   room = money.safe_total - accounts.gross(books.accounts)
   -money.safe_total <= this_year.fiscal_profit <= money.safe_total
     and -room <= this_year.assets.sum(entry => entry.taxed_gain) <= room
-    and this_year.settlement.credits.sum(line => line.credited).units <= Int.max_value()
+    and this_year.credits.sum(line => line.credited).units <= Int.max_value()
 }
-
-fn work_out(this_year: Assessment, books: Books, rules: Rules, next_rate: RateRule) -> Instalments {
-  claim if accounts.have_rules(books.accounts, rules.accounts, books.year) {
-    succeeds or fails TooLarge
-  }
-
-  claim if is_small_enough(this_year, books) { never fails TooLarge }
-  claim if succeeds { follow_the_steps(result, this_year, books, rules, next_rate) }
-
-  irregular = accounts.irregular_items(books.accounts, rules.accounts, books.year)
-    + assets.irregular_items(this_year.assets)
-  regular_profit = this_year.fiscal_profit.checked_sub(money.total(irregular, item => item.amount))
-    else fail TooLarge {}
-
-  // Like a fiscal loss, a regular one has to fit as a positive amount.
-  if Rupiah(0).checked_sub(regular_profit) is none { fail TooLarge {} }
-
-  profit = max(regular_profit, 0)
-  taken_off = losses.total_up_to(this_year.next_year.losses, profit)
-  income = profit - taken_off - next_rate.rounded_off(profit - taken_off)
-  turnover = accounts.regular_turnover(books.accounts, rules.accounts, books.year)
-  tax = next_rate.charge(income, turnover).tax
-
-  credits =
-    prepayments.lowering_instalments(this_year.settlement.credits, rules.prepayments, books.year)
-  monthly = whole_twelfth(max(tax - credits, 0))
-  Instalments {
-    irregular,
-    regular_profit,
-    losses: taken_off,
-    income,
-    turnover,
-    tax,
-    credits,
-    monthly,
-    months: [],
-  }
-}
-
-// The new instalment starts when the return is filed, or when it's due if that's earlier.
-fn schedule(
-  books: Books,
-  start: YearMonth,
-  last: YearMonth,
-  return_month: Month,
-  monthly: Amount,
-) -> List<Instalment> {
-  require start.months_until(last) == 11
-  claim is_the_schedule(result, books, start, return_month, monthly)
-
-  start.through(last).map(month => {
-    is_due = start.months_until(month) + 1 >= return_month
-    is_filed = books.filed is some(filed) and filed <= month
-    Instalment { month, amount: if is_due or is_filed { monthly } else { books.last_instalment } }
-  })
-}
-
-// Rounds down to whole rupiah.
-fn whole_twelfth(amount: Amount) -> Amount { amount.div(12, :down).round(0, :down) else never }
