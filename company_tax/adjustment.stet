@@ -1,4 +1,4 @@
-// One line of the reconciliation from accounting profit to taxable income.
+// The lines of the reconciliation from accounting profit to taxable income.
 import json { Json }
 import ./money { Rupiah }
 
@@ -22,6 +22,12 @@ pub data Adjustment {
 }
 
 pub Adjustment is Json
+
+// The lines that lead from one total to the next. A reconciliation has two stages: from the
+// accounting profit to the fiscal profit, and from there to the taxable income.
+pub data Stage { start: Rupiah, lines: [Adjustment], end: Rupiah }
+
+pub spec fn Stage.adds_up(self) -> Bool { @start + @lines.sum(line => line.amount) == @end }
 
 // Returns a list of that one line, or an empty list if it would change nothing.
 pub fn unless_zero(

@@ -2,7 +2,7 @@
 import json { Json }
 import time { Month, Year, YearMonth }
 import ./accounts { Account, MissingDisposal }
-import ./adjustment { Adjustment }
+import ./adjustment { Adjustment, Stage }
 import ./assets { Asset, AssetYear, BadAsset, OffSchedule }
 import ./books_json
 import ./instalments { FiledTooEarly, Instalments, NoInstalments, ThisYear }
@@ -78,7 +78,7 @@ pub fn Books.assess(self, rules: Rules) -> Assessment
   }
 
   // The lines reach the fiscal profit first, and go on from there to the taxable income.
-  claim if succeeds { return_figures.adds_up(result) }
+  claim if succeeds { adds_up(result) }
 
   claim if succeeds { follows_the_accounts(result, self, rules) }
   claim if succeeds { lists_each_loss(result, self, rules) }
@@ -298,6 +298,21 @@ spec fn has_its_disposal(books: Books, rules: Rules) -> Bool {
 // All the debits, credits, costs, proceeds and prepayments, with none set against another.
 spec fn gross(books: Books) -> Rupiah {
   accounts.gross(books.accounts) + assets.gross(books.assets) + prepayments.gross(books.prepayments)
+}
+
+// The lines reach the fiscal profit first, and go on from there to the taxable income.
+pub spec fn adds_up(result: Assessment) -> Bool {
+  (first, second) = stages_of(result)
+  adjustment.is_in_two_stages(result.adjustments) and first.adds_up() and second.adds_up()
+}
+
+pub spec fn stages_of(result: Assessment) -> (Stage, Stage) {
+  lines = result.adjustments
+  cut = adjustment.count_to_fiscal_profit(lines)
+  (
+    Stage { start: result.accounting_profit, lines: lines[..cut], end: result.fiscal_profit },
+    Stage { start: result.fiscal_profit, lines: lines[cut..], end: result.taxable_income },
+  )
 }
 
 // No account is dropped or counted twice, and each is adjusted as the tax year's rule says.

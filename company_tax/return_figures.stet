@@ -1,8 +1,8 @@
 // Gives an assessment's figures in whole rupiah, which is all that the annual return takes.
 import json { Json }
 import time { Year }
-import ./adjustment { Adjustment, AdjustmentKind }
-import ./assessment { Assessment, Books }
+import ./adjustment { Adjustment, AdjustmentKind, Stage }
+import ./assessment { Assessment, Books, adds_up, stages_of }
 import ./money { Rupiah, TooLarge }
 import ./rules as rule_set { Rules }
 
@@ -35,13 +35,23 @@ pub fn in_whole_rupiah(assessed: Assessment) -> ReturnFigures fails TooLarge {
     result.accounting_profit + result.adjustments.sum(line => line.amount) == result.taxable_income
   }
 
+  lines = assessed.adjustments
+  cut = lines.count(line => not line.kind.is_after_fiscal_profit)
+  first = Stage {
+    start: assessed.accounting_profit,
+    lines: lines[..cut],
+    end: assessed.fiscal_profit,
+  }
+
+  second = Stage { start: first.end, lines: lines[cut..], end: assessed.taxable_income }
+
   tax = drop_sen(assessed.charge.tax)
   credited = drop_sen(money.total(assessed.settlement.credits, line => line.credited))
   figures = ReturnFigures {
     year: assessed.year,
     turnover: drop_sen(assessed.turnover),
     accounting_profit: drop_sen(assessed.accounting_profit),
-    adjustments: whole_adjustments(assessed),
+    adjustments: whole_stage(first) + whole_stage(second),
     fiscal_profit: drop_sen(assessed.fiscal_profit),
     taxable_income: drop_sen(assessed.taxable_income),
     tax,
@@ -51,49 +61,24 @@ pub fn in_whole_rupiah(assessed: Assessment) -> ReturnFigures fails TooLarge {
     instalment: assessed.instalments.map(plan => drop_sen(plan.monthly)),
   }
 
+  spec subtotal = figures.fiscal_profit - figures.accounting_profit
   prove if adds_up(assessed) {
-    splits_at(
-      figures.adjustments,
-      first_stage_size(assessed),
-      figures.fiscal_profit - figures.accounting_profit,
-    )
+    splits_at(figures.adjustments, size_on_return(first), subtotal)
   }
 
   figures
 }
 
-fn whole_adjustments(assessed: Assessment) -> List<ReturnAdjustment> {
-  claim if adds_up(assessed) { has_the_adjustments(result, assessed) }
-  claim if adds_up(assessed) {
-    splits_at(
-      result,
-      first_stage_size(assessed),
-      whole_part(assessed.fiscal_profit) - whole_part(assessed.accounting_profit),
-    )
+fn whole_stage(stage: Stage) -> List<ReturnAdjustment> {
+  claim if stage.adds_up() { is_the_stage(result, stage) }
+  claim if stage.adds_up() {
+    whole_part(stage.start) + result.sum(line => line.amount) == whole_part(stage.end)
   }
 
-  claim if adds_up(assessed) {
-    whole_part(assessed.accounting_profit) + result.sum(line => line.amount)
-      == whole_part(assessed.taxable_income)
-  }
-
-  lines = assessed.adjustments
-  cut = lines.count(line => not line.kind.is_after_fiscal_profit)
-  whole_stage(assessed.accounting_profit, lines[..cut], assessed.fiscal_profit)
-    + whole_stage(assessed.fiscal_profit, lines[cut..], assessed.taxable_income)
-}
-
-// A stage is the lines that lead from one of the reconciliation's totals to the next.
-fn whole_stage(start: Rupiah, exact: [Adjustment], end: Rupiah) -> List<ReturnAdjustment> {
-  claim if leads_to(start, exact, end) { is_the_stage(result, start, exact, end) }
-  claim if leads_to(start, exact, end) {
-    whole_part(start) + result.sum(line => line.amount) == whole_part(end)
-  }
-
-  var lines = whole_lines(exact)
+  var lines = whole_lines(stage.lines)
 
   // Without this line, the stage might miss its total.
-  left_over = rupiah_in_dropped_sen(start, exact, end)
+  left_over = rupiah_in_dropped_sen(stage)
   if left_over != 0 {
     lines.push(ReturnAdjustment {
       kind: :rounding,
@@ -107,7 +92,7 @@ fn whole_stage(start: Rupiah, exact: [Adjustment], end: Rupiah) -> List<ReturnAd
 }
 
 fn whole_lines(lines: [Adjustment]) -> List<ReturnAdjustment> {
-  spec kept = lines.filter(line => whole_part(line.amount) != 0)
+  spec kept = kept_lines(lines)
   claim result.size == kept.size and every at, line in kept { is_copy_of(result[at], line) }
   claim result.sum(line => line.amount) == lines.sum(line => whole_part(line.amount))
 
@@ -119,12 +104,14 @@ fn whole_lines(lines: [Adjustment]) -> List<ReturnAdjustment> {
   })
 }
 
-// The reconciliation is exact, so the sen that are dropped from it net to whole rupiah.
-fn rupiah_in_dropped_sen(start: Rupiah, lines: [Adjustment], end: Rupiah) -> Int {
-  claim if leads_to(start, lines, end) { result == shortfall(start, lines, end) }
-  claim result.abs() <= lines.size + 1
+// A stage adds up exactly, so the sen that are dropped from it net to the whole rupiah that it then
+// lacks. Subtracting its whole lines from its total gives the same, but could overflow partway:
+// only the lines' total is known to fit, and about a hundred of the largest would fill an Int.
+fn rupiah_in_dropped_sen(stage: Stage) -> Int {
+  claim if stage.adds_up() { result == shortfall(stage) }
+  claim result.abs() <= stage.lines.size + 1
 
-  sen = sen_of(start) + lines.sum(line => sen_of(line.amount)) - sen_of(end)
+  sen = sen_of(stage.start) + stage.lines.sum(line => sen_of(line.amount)) - sen_of(stage.end)
   sen / 100
 }
 
@@ -164,6 +151,9 @@ spec fn reaches_its_fiscal_profit(figures: ReturnFigures) -> Bool {
   }
 }
 
+// The lines before `at` are the first stage, and add up to the subtotal. A line's kind says which
+// stage it's in, except for `Sen dropped`. That can end either stage, though its kind is always
+// `rounding`, which otherwise belongs to the second.
 spec fn splits_at(lines: [ReturnAdjustment], at: Int, subtotal: Int) -> Bool {
   0 <= at <= lines.size
     and lines[..at].all(line => not line.kind.is_after_fiscal_profit or is_sen_dropped(line))
@@ -190,43 +180,33 @@ spec fn has_the_totals(figures: ReturnFigures, assessed: Assessment) -> Bool {
 
 // The lines are the stage up to the fiscal profit, and then the one up to the taxable income.
 spec fn has_the_adjustments(lines: [ReturnAdjustment], assessed: Assessment) -> Bool {
-  exact = assessed.adjustments
-  cut = adjustment.count_to_fiscal_profit(exact)
-  at = first_stage_size(assessed)
-  at <= lines.size
-    and is_the_stage(lines[..at], assessed.accounting_profit, exact[..cut], assessed.fiscal_profit)
-    and is_the_stage(lines[at..], assessed.fiscal_profit, exact[cut..], assessed.taxable_income)
+  (first, second) = stages_of(assessed)
+  at = size_on_return(first)
+  at <= lines.size and is_the_stage(lines[..at], first) and is_the_stage(lines[at..], second)
 }
 
 // The assessment's own lines come first. There's one more only if they miss the stage's total.
-spec fn is_the_stage(
-  lines: [ReturnAdjustment],
-  start: Rupiah,
-  exact: [Adjustment],
-  end: Rupiah,
-) -> Bool {
-  kept = exact.filter(line => whole_part(line.amount) != 0)
-  gap = shortfall(start, exact, end)
-  lines.size == stage_size(start, exact, end)
+spec fn is_the_stage(lines: [ReturnAdjustment], stage: Stage) -> Bool {
+  kept = kept_lines(stage.lines)
+  gap = shortfall(stage)
+  lines.size == size_on_return(stage)
     and (every at, line in kept { is_copy_of(lines[at], line) })
     and (if gap != 0 {
       is_sen_dropped(lines[kept.size]) and lines[kept.size].amount == gap
     })
 }
 
-spec fn first_stage_size(assessed: Assessment) -> Int {
-  cut = adjustment.count_to_fiscal_profit(assessed.adjustments)
-  stage_size(assessed.accounting_profit, assessed.adjustments[..cut], assessed.fiscal_profit)
+spec fn size_on_return(stage: Stage) -> Int {
+  kept_lines(stage.lines).size + (if shortfall(stage) == 0 { 0 } else { 1 })
 }
 
-spec fn stage_size(start: Rupiah, exact: [Adjustment], end: Rupiah) -> Int {
-  kept = exact.filter(line => whole_part(line.amount) != 0)
-  kept.size + (if shortfall(start, exact, end) == 0 { 0 } else { 1 })
+spec fn kept_lines(lines: [Adjustment]) -> [Adjustment] {
+  lines.filter(line => whole_part(line.amount) != 0)
 }
 
-// How far one total and the lines fall short of the next total, once all lose their sen.
-spec fn shortfall(start: Rupiah, lines: [Adjustment], end: Rupiah) -> Int {
-  whole_part(end) - whole_part(start) - lines.sum(line => whole_part(line.amount))
+// How far a stage falls short of its end, once all its amounts lose their sen.
+spec fn shortfall(stage: Stage) -> Int {
+  whole_part(stage.end) - whole_part(stage.start) - stage.lines.sum(line => whole_part(line.amount))
 }
 
 spec fn is_copy_of(whole: ReturnAdjustment, exact: Adjustment) -> Bool {
@@ -234,18 +214,6 @@ spec fn is_copy_of(whole: ReturnAdjustment, exact: Adjustment) -> Bool {
     and whole.subject == exact.subject
     and whole.basis == exact.basis
     and whole.amount == whole_part(exact.amount)
-}
-
-pub spec fn adds_up(assessed: Assessment) -> Bool {
-  lines = assessed.adjustments
-  cut = adjustment.count_to_fiscal_profit(lines)
-  adjustment.is_in_two_stages(lines)
-    and leads_to(assessed.accounting_profit, lines[..cut], assessed.fiscal_profit)
-    and leads_to(assessed.fiscal_profit, lines[cut..], assessed.taxable_income)
-}
-
-spec fn leads_to(start: Rupiah, lines: [Adjustment], end: Rupiah) -> Bool {
-  start + lines.sum(line => line.amount) == end
 }
 
 spec fn credited_total(assessed: Assessment) -> Rupiah {

@@ -142,6 +142,13 @@ test "the largest loss and the largest credit fit on a return" {
   expect figures.overpaid == 92_233_720_368_547_758
 }
 
+test "a return can have lines that only fit once they've cancelled out" {
+  largest: Amount = 92_233_720_368_547_758.07
+  lines = List.filled(101, donations(largest)) + List.filled(101, income("donations", largest))
+  figures = figures_of(usual_books(more: lines))
+  expect figures.adjustments.size == 202 and figures.fiscal_profit == 10_000_000_000
+}
+
 type Category = revenue | deductible_expense | donations | deposit_interest | book_depreciation
 data Entry { category: Category, debit_sen: u32, credit_sen: u32 }
 
