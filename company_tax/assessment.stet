@@ -105,25 +105,13 @@ pub fn Books.assess(self, rules: Rules) -> Assessment
   // A book result on disposals is never replaced when the register has no disposal.
   claim if succeeds { has_its_disposal(self, rules) }
 
-  claim if succeeds { deducts_what_the_schedules_show(result) }
+  claim if succeeds { lines_agree_with_the_figures(result) }
   claim if succeeds { result.year == @year and carries_what_is_left(result, self) }
 
   // A company is never stuck with balances that the library wrote and then refuses.
   claim if succeeds and @year < 9998 { can_be_assessed(result.next_year, rules) }
   claim if succeeds { result.charge.tax <= result.taxable_income }
-  claim if succeeds {
-    rules.rates.find(@regime, @year) is some(rule)
-      and closes_with_the_new_loss_and_rounding(result, rule.round_down_to)
-      and rates.is_charged_by_the_rule(result.charge, rule, result.taxable_income, result.turnover)
-  }
-
-  claim if succeeds {
-    after_losses = max(result.fiscal_profit, 0) - result.losses.sum(entry => entry.used)
-    rules.rates.find(@regime, @year) is some(rule)
-      and 0 <= after_losses - result.taxable_income < rule.round_down_to
-      and result.charge.tax == rates.tax_on(rule, result.taxable_income, result.turnover)
-  }
-
+  claim if succeeds { follows_the_rate(result, self, rules) }
   claim if succeeds {
     prepayments.is_fair_settlement(result.settlement, result.charge.tax, @prepayments)
   }
@@ -135,9 +123,7 @@ pub fn Books.assess(self, rules: Rules) -> Assessment
   }
 
   // The return shows the credits as one total.
-  claim if succeeds {
-    result.settlement.credits.sum(line => line.credited).units <= Int.max_value()
-  }
+  claim if succeeds { prepayments.total_fits(result.settlement.credits) }
 
   claim if succeeds { has_its_instalments(result, self, rules) }
 
@@ -336,21 +322,27 @@ spec fn lists_each_asset(result: Assessment, books: Books) -> Bool {
     and result.assets.all(entry => assets.stays_within_cost(entry))
 }
 
-// The reconciliation agrees with the lists of losses and assets, which the other claims are about.
-spec fn deducts_what_the_schedules_show(result: Assessment) -> Bool {
+// No line can hide an amount: each kind adds up to figures that the other claims are about.
+spec fn lines_agree_with_the_figures(result: Assessment) -> Bool {
   lines = result.adjustments
   adjustment.total_of(lines, :loss_used) == -result.losses.sum(entry => entry.used)
     and adjustment.total_of(lines, :tax_depreciation)
       == -result.assets.sum(entry => entry.depreciation)
     and adjustment.total_of(lines, :tax_disposal) == result.assets.sum(entry => entry.taxed_gain)
+    and adjustment.total_of(lines, :new_loss) == max(-result.fiscal_profit, 0)
+    and adjustment.total_of(lines, :rounding) == result.taxable_income - income_after_losses(result)
     and result.fiscal_profit == result.accounting_profit + adjustment.total_to_fiscal_profit(lines)
 }
 
-// Neither of these lines can hide an amount, since each has only one possible value.
-spec fn closes_with_the_new_loss_and_rounding(result: Assessment, step: rates.Step) -> Bool {
-  adjustment.total_of(result.adjustments, :new_loss) == max(-result.fiscal_profit, 0)
-    and -step < adjustment.total_of(result.adjustments, :rounding) <= 0
-    and result.taxable_income.units % step.units == 0
+// The taxable income is what the losses leave, rounded down, and it's taxed by the regime's rule.
+spec fn follows_the_rate(result: Assessment, books: Books, rules: Rules) -> Bool {
+  rules.rates.find(books.regime, books.year) is some(rule)
+    and rates.rounds_down_to(rule, income_after_losses(result), result.taxable_income)
+    and rates.is_charged_by_the_rule(result.charge, rule, result.taxable_income, result.turnover)
+}
+
+spec fn income_after_losses(result: Assessment) -> Rupiah {
+  max(result.fiscal_profit, 0) - result.losses.sum(entry => entry.used)
 }
 
 // They're worked out from the result's own figures, and next year's books have the new one.

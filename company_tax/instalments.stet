@@ -161,8 +161,7 @@ spec fn follow_the_steps(
   plan.irregular == items
     and plan.regular_profit == this_year.fiscal_profit - plan.irregular.sum(item => item.amount)
     and plan.losses == min(this_year.carried_losses.sum(loss => loss.amount), profit)
-    and 0 <= profit - plan.losses - plan.income < next_rate.round_down_to
-    and plan.income.units % next_rate.round_down_to.units == 0
+    and rates.rounds_down_to(next_rate, profit - plan.losses, plan.income)
     and plan.turnover == accounts.regular_turnover_of(books.accounts, rules.accounts, books.year)
     and plan.tax == rates.tax_on(next_rate, plan.income, plan.turnover)
     and plan.credits == prepayments.lowering_total(this_year.credits, rules.prepayments, books.year)
@@ -194,5 +193,5 @@ spec fn is_small_enough(this_year: ThisYear, books: Books) -> Bool {
   room = money.safe_total - accounts.gross(books.accounts)
   -money.safe_total <= this_year.fiscal_profit <= money.safe_total
     and -room <= this_year.assets.sum(entry => entry.taxed_gain) <= room
-    and this_year.credits.sum(line => line.credited).units <= Int.max_value()
+    and prepayments.total_fits(this_year.credits)
 }

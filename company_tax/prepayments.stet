@@ -35,9 +35,7 @@ pub fn settle(
   claim if succeeds { wastes_no_credit(result.credits, tax) }
   claim (fails NoRule) == not have_rules(prepayments, rules, year)
   claim if gross(prepayments) <= money.safe_total { never fails TooLarge }
-  claim if succeeds {
-    result.credits.sum(line => line.credited).units <= Int.max_value()
-  }
+  claim if succeeds { total_fits(result.credits) }
 
   var uncovered = tax, credits = List<Credit>()
   for at, prepayment in prepayments {
@@ -45,11 +43,11 @@ pub fn settle(
       credits[i].prepayment == prepayments[i] and is_fair_credit(credits[i])
     }
 
-    invariant credits.sum(line => line.credited) - refundable_total(credits) + uncovered == tax
+    invariant credited_total(credits) - refundable_total(credits) + uncovered == tax
     invariant credits.all(line => follows_its_rule(line, rules, year))
     invariant uncovered == max(tax - non_refundable_total(credits), 0)
     invariant wastes_no_credit(credits, tax)
-    invariant 0 <= credits.sum(line => line.credited) <= gross(prepayments[..at])
+    invariant 0 <= credited_total(credits) <= gross(prepayments[..at])
 
     rule = rules.in_force(prepayment.kind, year)
     credited: Amount = match rule.credit {
@@ -73,12 +71,19 @@ pub fn lowering_instalments(
   year: Year,
 ) -> Amount {
   claim if succeeds { result == lowering_total(credits, rules, year) }
-  claim if credits.sum(line => line.credited).units <= Int.max_value() { succeeds }
+  claim if total_fits(credits) { succeeds }
 
   money.total(credits, line => {
     counts = rules.find(line.prepayment.kind, year)?.lowers_instalment == true
     if counts { line.credited } else { 0 }
   })
+}
+
+pub spec fn credited_total(credits: [Credit]) -> Rupiah { credits.sum(line => line.credited) }
+
+// The credits can be added up in one Rupiah, as the instalments and the return need them to be.
+pub spec fn total_fits(credits: [Credit]) -> Bool {
+  credited_total(credits).units <= Int.max_value()
 }
 
 pub spec fn lowering_total(
@@ -101,7 +106,7 @@ pub spec fn is_fair_settlement(
   credits = settlement.credits
   credits.map(line => line.prepayment) == prepayments
     and credits.all(line => is_fair_credit(line))
-    and settlement.due - settlement.overpaid == tax - credits.sum(line => line.credited)
+    and settlement.due - settlement.overpaid == tax - credited_total(credits)
     and (settlement.due == 0 or settlement.overpaid == 0)
     and settlement.overpaid <= refundable_total(credits)
     and settlement.due == max(tax - refundable_total(credits) - non_refundable_total(credits), 0)

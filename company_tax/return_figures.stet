@@ -4,6 +4,7 @@ import time { Year }
 import ./adjustment { Adjustment, AdjustmentKind, Stage }
 import ./assessment { Assessment, Books, adds_up, stages_of }
 import ./money { Rupiah, TooLarge }
+import ./prepayments
 import ./rules as rule_set { Rules }
 
 // Every amount here is in whole rupiah.
@@ -27,7 +28,7 @@ pub data ReturnAdjustment { kind: AdjustmentKind, subject: Text, basis: Text, am
 pub ReturnAdjustment is Json
 
 pub fn in_whole_rupiah(assessed: Assessment) -> ReturnFigures fails TooLarge {
-  claim succeeds == (credited_total(assessed).units <= Int.max_value())
+  claim succeeds == prepayments.total_fits(assessed.settlement.credits)
   claim if succeeds { has_the_totals(result, assessed) }
   claim if succeeds and adds_up(assessed) { has_the_adjustments(result.adjustments, assessed) }
   claim if succeeds and adds_up(assessed) { reaches_its_fiscal_profit(result) }
@@ -172,7 +173,7 @@ spec fn has_the_totals(figures: ReturnFigures, assessed: Assessment) -> Bool {
     and figures.fiscal_profit == whole_part(assessed.fiscal_profit)
     and figures.taxable_income == whole_part(assessed.taxable_income)
     and figures.tax == whole_part(assessed.charge.tax)
-    and figures.credited == whole_part(credited_total(assessed))
+    and figures.credited == whole_part(prepayments.credited_total(assessed.settlement.credits))
     and figures.due - figures.overpaid == figures.tax - figures.credited
     and min(figures.due, figures.overpaid) == 0
     and figures.instalment == assessed.instalments.map(plan => whole_part(plan.monthly))
@@ -214,10 +215,6 @@ spec fn is_copy_of(whole: ReturnAdjustment, exact: Adjustment) -> Bool {
     and whole.subject == exact.subject
     and whole.basis == exact.basis
     and whole.amount == whole_part(exact.amount)
-}
-
-spec fn credited_total(assessed: Assessment) -> Rupiah {
-  assessed.settlement.credits.sum(line => line.credited)
 }
 
 spec fn whole_part(amount: Rupiah) -> Int {
