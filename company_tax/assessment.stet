@@ -68,67 +68,39 @@ pub fn Assessment.return_figures(self) -> ReturnFigures fails TooLarge {
 
 pub fn Books.assess(self, rules: Rules) -> Assessment
     fails NoRule | BadAsset | OffSchedule | MissingDisposal | BadLoss | TooLarge | YearOutOfRange | FiledTooEarly {
+  // SPEC.md's first rule: accounting profit plus the listed adjustments is the taxable income.
+  claim if succeeds {
+    result.accounting_profit + result.adjustments.sum(line => line.amount) == result.taxable_income
+  }
+
+  // Its second: losses are used oldest first, never after expiry and never beyond the profit.
+  claim if succeeds {
+    losses.is_lawful_relief(result.losses, @year, max(result.fiscal_profit, 0))
+  }
+
+  // Its third: an asset's total tax depreciation never exceeds its cost.
+  claim if succeeds { result.assets.all(entry => assets.stays_within_cost(entry)) }
+
   // Nothing is guessed, and books that make sense are only refused for their size.
   claim if succeeds { can_be_assessed(self, rules) }
   claim if can_be_assessed(self, rules) { succeeds or fails TooLarge }
   claim if gross(self) <= money.safe_total { never fails TooLarge }
 
-  claim if succeeds {
-    result.accounting_profit + result.adjustments.sum(line => line.amount) == result.taxable_income
-  }
-
-  // The lines reach the fiscal profit first, and go on from there to the taxable income.
-  claim if succeeds { adds_up(result) }
-
+  // Each part of the result is what the books and the tables give.
   claim if succeeds { follows_the_accounts(result, self, rules) }
-  claim if succeeds { lists_each_loss(result, self, rules) }
-  claim if succeeds {
-    losses.is_lawful_relief(result.losses, @year, max(result.fiscal_profit, 0))
-  }
-
-  claim if succeeds { lists_each_asset(result, self) }
-  claim if succeeds {
-    start = book_year_start(@year, @first_month)
-    result.assets.all(entry => assets.follows_its_own_rule(entry, rules.assets, start))
-  }
-
-  // No asset is assessed from earlier depreciation that's far from its schedule, unless it's
-  // confirmed.
-  claim if succeeds {
-    @assets.all(
-      asset => asset.is_depreciated_confirmed
-        or (rules.assets.find(asset.class, asset.in_service.year) is some(rule)
-          and assets.is_near_schedule(asset, rule, book_year_start(@year, @first_month)))
-    )
-  }
-
-  // A book result on disposals is never replaced when the register has no disposal.
-  claim if succeeds { has_its_disposal(self, rules) }
-
-  claim if succeeds { lines_agree_with_the_figures(result) }
+  claim if succeeds { follows_the_assets(result, self, rules) }
+  claim if succeeds { follows_the_losses(result, self, rules) }
+  claim if succeeds { adds_up(result) and lines_agree_with_the_figures(result) }
+  claim if succeeds { follows_the_rate(result, self, rules) }
+  claim if succeeds { follows_the_prepayments(result, self, rules) }
+  claim if succeeds { has_its_instalments(result, self, rules) }
   claim if succeeds { result.year == @year and carries_what_is_left(result, self) }
 
-  // A company is never stuck with balances that the library wrote and then refuses.
-  claim if succeeds and @year < 9998 { can_be_assessed(result.next_year, rules) }
+  // Nobody is taxed more than their income, asked for more in advance than the tax that's expected,
+  // or stuck with balances that the library wrote and then refuses.
   claim if succeeds { result.charge.tax <= result.taxable_income }
-  claim if succeeds { follows_the_rate(result, self, rules) }
-  claim if succeeds {
-    prepayments.is_fair_settlement(result.settlement, result.charge.tax, @prepayments)
-  }
-
-  claim if succeeds {
-    credits = result.settlement.credits
-    credits.all(line => prepayments.follows_its_rule(line, rules.prepayments, @year))
-      and prepayments.wastes_no_credit(credits, result.charge.tax)
-  }
-
-  // The return shows the credits as one total.
-  claim if succeeds { prepayments.total_fits(result.settlement.credits) }
-
-  claim if succeeds { has_its_instalments(result, self, rules) }
-
-  // Nobody is asked to pay more in advance than the tax that's expected.
   claim if succeeds and result.instalments is some(plan) { 0 <= plan.monthly * 12 <= plan.tax }
+  claim if succeeds and @year < 9998 { can_be_assessed(result.next_year, rules) }
 
   year = @year
   if not (1 <= year <= 9998) { fail YearOutOfRange {} }
@@ -220,39 +192,22 @@ pub fn Books.assess(self, rules: Rules) -> Assessment
   }
 }
 
-// If next year brings the regular profit and the projected turnover, its tax is the projected tax.
-// Its books may have any accounts, assets and prepayments.
-// Nothing calls this. It's here for its claim, which is about two assessments.
-pub fn projected_tax_comes_true(books: Books, next_books: Books, rules: Rules) -> Bool {
-  claim if succeeds { result }
+fn net_amount(lines: [Adjustment]) -> Rupiah { money.total(lines, line => line.amount) }
 
-  this_year = books.assess(rules)
-  next = next_books.assess(rules)
-  plan = this_year.instalments else return true
-  is_as_projected = next_books.year == this_year.next_year.year
-    and next_books.regime == this_year.next_year.regime
-    and next_books.losses == this_year.next_year.losses
-    and next.fiscal_profit == plan.regular_profit
-    and next.turnover == plan.turnover
-  if not is_as_projected { return true }
+// A book year is named for the calendar year that holds its first six months or its greater part.
+fn book_year_start(year: Year, first_month: Month) -> YearMonth {
+  require year >= 1
+  claim result.month == first_month
 
-  proof losses.carried_losses_are_usable(this_year.losses, rules.losses, books.year)
-  prove if next.fiscal_profit >= 0 { next.losses.sum(entry => entry.used) == plan.losses } by {
-    losses.usable_losses_are_used(
-      next.losses, next_books.losses, rules.losses, next_books.year, next.fiscal_profit,
-    )
-  }
+  // It holds the July of the year that it's named for.
+  claim 0 <= result.months_until(YearMonth { year, month: 7 }) < 12
 
-  prove next.losses.sum(entry => entry.used) == plan.losses
-  prove next.taxable_income == plan.income by {
-    if rules.rates.find(next_books.regime, next_books.year) is some(rule) {
-      rates.close_multiples_are_equal(
-        next.taxable_income.units, plan.income.units, rule.round_down_to.units,
-      )
-    }
-  }
+  YearMonth { year: if first_month <= 7 { year } else { year - 1 }, month: first_month }
+}
 
-  next.charge.tax == plan.tax
+fn Books.losses_with(self, new_loss: Amount) -> List<Loss> {
+  if new_loss == 0 { return @losses }
+  @losses + [Loss { year: @year, kind: @new_loss_kind, amount: new_loss }]
 }
 
 // Every entry has a rule in force, and every asset and loss fits the year, as does its filing.
@@ -276,6 +231,7 @@ spec fn can_be_assessed(books: Books, rules: Rules) -> Bool {
     })
 }
 
+// A book result on disposals is never replaced when the register has no disposal.
 spec fn has_its_disposal(books: Books, rules: Rules) -> Bool {
   accounts.disposal_result_of(books.accounts, rules.accounts, books.year) == 0
     or books.assets.any(asset => asset.disposal is not none)
@@ -284,6 +240,37 @@ spec fn has_its_disposal(books: Books, rules: Rules) -> Bool {
 // All the debits, credits, costs, proceeds and prepayments, with none set against another.
 spec fn gross(books: Books) -> Rupiah {
   accounts.gross(books.accounts) + assets.gross(books.assets) + prepayments.gross(books.prepayments)
+}
+
+// No account is dropped or counted twice, and each is adjusted as the tax year's rule says.
+spec fn follows_the_accounts(result: Assessment, books: Books, rules: Rules) -> Bool {
+  result.accounting_profit == accounts.profit_of(books.accounts, rules.accounts, books.year)
+    and result.turnover == accounts.turnover_of(books.accounts, rules.accounts, books.year)
+    and result.adjustments.filter(line => line.is_for_an_account())
+      == accounts.adjustments_of(books.accounts, rules.accounts, books.year)
+}
+
+// Each asset is listed once and depreciated by its own rule. None is assessed from earlier
+// depreciation that's far from its schedule, unless it's confirmed.
+spec fn follows_the_assets(result: Assessment, books: Books, rules: Rules) -> Bool {
+  require books.year >= 1
+
+  start = book_year_start(books.year, books.first_month)
+  result.assets.map(entry => entry.asset) == books.assets
+    and result.assets.all(entry => assets.follows_its_own_rule(entry, rules.assets, start))
+    and books.assets.all(
+      asset => asset.is_depreciated_confirmed
+        or (rules.assets.find(asset.class, asset.in_service.year) is some(rule)
+          and assets.is_near_schedule(asset, rule, start))
+    )
+}
+
+// The losses are those that were brought forward and the year's own, each with its rule's period.
+spec fn follows_the_losses(result: Assessment, books: Books, rules: Rules) -> Bool {
+  own = Loss { year: books.year, kind: books.new_loss_kind, amount: max(-result.fiscal_profit, 0) }
+  expected = books.losses + if own.amount > 0 { [own] } else { [] }
+  is_permutation(result.losses.map(entry => entry.loss), expected)
+    and result.losses.all(entry => losses.expires_by_its_rule(entry, rules.losses))
 }
 
 // The lines reach the fiscal profit first, and go on from there to the taxable income.
@@ -299,27 +286,6 @@ pub spec fn stages_of(result: Assessment) -> (Stage, Stage) {
     Stage { start: result.accounting_profit, lines: lines[..cut], end: result.fiscal_profit },
     Stage { start: result.fiscal_profit, lines: lines[cut..], end: result.taxable_income },
   )
-}
-
-// No account is dropped or counted twice, and each is adjusted as the tax year's rule says.
-spec fn follows_the_accounts(result: Assessment, books: Books, rules: Rules) -> Bool {
-  result.accounting_profit == accounts.profit_of(books.accounts, rules.accounts, books.year)
-    and result.turnover == accounts.turnover_of(books.accounts, rules.accounts, books.year)
-    and result.adjustments.filter(line => line.is_for_an_account())
-      == accounts.adjustments_of(books.accounts, rules.accounts, books.year)
-}
-
-// The losses are those that were brought forward and the year's own, each with its rule's period.
-spec fn lists_each_loss(result: Assessment, books: Books, rules: Rules) -> Bool {
-  own = Loss { year: books.year, kind: books.new_loss_kind, amount: max(-result.fiscal_profit, 0) }
-  expected = books.losses + if own.amount > 0 { [own] } else { [] }
-  is_permutation(result.losses.map(entry => entry.loss), expected)
-    and result.losses.all(entry => losses.expires_by_its_rule(entry, rules.losses))
-}
-
-spec fn lists_each_asset(result: Assessment, books: Books) -> Bool {
-  result.assets.map(entry => entry.asset) == books.assets
-    and result.assets.all(entry => assets.stays_within_cost(entry))
 }
 
 // No line can hide an amount: each kind adds up to figures that the other claims are about.
@@ -343,6 +309,15 @@ spec fn follows_the_rate(result: Assessment, books: Books, rules: Rules) -> Bool
 
 spec fn income_after_losses(result: Assessment) -> Rupiah {
   max(result.fiscal_profit, 0) - result.losses.sum(entry => entry.used)
+}
+
+// Each prepayment is credited once, as its row says, and what's due or overpaid is the rest.
+spec fn follows_the_prepayments(result: Assessment, books: Books, rules: Rules) -> Bool {
+  credits = result.settlement.credits
+  prepayments.is_fair_settlement(result.settlement, result.charge.tax, books.prepayments)
+    and credits.all(line => prepayments.follows_its_rule(line, rules.prepayments, books.year))
+    and prepayments.wastes_no_credit(credits, result.charge.tax)
+    and prepayments.total_fits(credits)
 }
 
 // They're worked out from the result's own figures, and next year's books have the new one.
@@ -375,24 +350,6 @@ spec fn carries_what_is_left(result: Assessment, books: Books) -> Bool {
     and next.filed is none
 }
 
-fn net_amount(lines: [Adjustment]) -> Rupiah { money.total(lines, line => line.amount) }
-
-// A book year is named for the calendar year that holds its first six months or its greater part.
-fn book_year_start(year: Year, first_month: Month) -> YearMonth {
-  require year >= 1
-  claim result.month == first_month
-
-  // It holds the July of the year that it's named for.
-  claim 0 <= result.months_until(YearMonth { year, month: 7 }) < 12
-
-  YearMonth { year: if first_month <= 7 { year } else { year - 1 }, month: first_month }
-}
-
-fn Books.losses_with(self, new_loss: Amount) -> List<Loss> {
-  if new_loss == 0 { return @losses }
-  @losses + [Loss { year: @year, kind: @new_loss_kind, amount: new_loss }]
-}
-
 proof fn totals_come_from_their_own_parts(
   account_lines: [Adjustment],
   asset_lines: [Adjustment],
@@ -412,6 +369,11 @@ proof fn totals_come_from_their_own_parts(
   claim adjustment.total_of(lines, :tax_disposal) == adjustment.total_of(asset_lines, :tax_disposal)
   claim adjustment.total_of(lines, :new_loss) == adjustment.total_of(closing_lines, :new_loss)
   claim adjustment.total_of(lines, :rounding) == adjustment.total_of(closing_lines, :rounding)
+  claim lines.sum(line => line.amount)
+    == account_lines.sum(line => line.amount)
+      + asset_lines.sum(line => line.amount)
+      + loss_lines.sum(line => line.amount)
+      + closing_lines.sum(line => line.amount)
   claim adjustment.total_to_fiscal_profit(lines)
     == (account_lines + asset_lines).sum(line => line.amount)
 }

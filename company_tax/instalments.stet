@@ -126,6 +126,41 @@ fn schedule(
 // Rounds down to whole rupiah.
 fn whole_twelfth(amount: Amount) -> Amount { amount.div(12, :down).round(0, :down) else never }
 
+// If next year brings the regular profit and the projected turnover, its tax is the projected tax.
+// Its books may have any accounts, assets and prepayments.
+// Nothing calls this. It's here for its claim, which is about two assessments.
+pub fn projected_tax_comes_true(books: Books, next_books: Books, rules: Rules) -> Bool {
+  claim if succeeds { result }
+
+  this_year = books.assess(rules)
+  next = next_books.assess(rules)
+  plan = this_year.instalments else return true
+  is_as_projected = next_books.year == this_year.next_year.year
+    and next_books.regime == this_year.next_year.regime
+    and next_books.losses == this_year.next_year.losses
+    and next.fiscal_profit == plan.regular_profit
+    and next.turnover == plan.turnover
+  if not is_as_projected { return true }
+
+  proof losses.carried_losses_are_usable(this_year.losses, rules.losses, books.year)
+  prove if next.fiscal_profit >= 0 { next.losses.sum(entry => entry.used) == plan.losses } by {
+    losses.usable_losses_are_used(
+      next.losses, next_books.losses, rules.losses, next_books.year, next.fiscal_profit,
+    )
+  }
+
+  prove next.losses.sum(entry => entry.used) == plan.losses
+  prove next.taxable_income == plan.income by {
+    if rules.rates.find(next_books.regime, next_books.year) is some(rule) {
+      rates.close_multiples_are_equal(
+        next.taxable_income.units, plan.income.units, rule.round_down_to.units,
+      )
+    }
+  }
+
+  next.charge.tax == plan.tax
+}
+
 // There are instalments whenever next year's row has a return month, and its months can be written.
 pub spec fn follow_the_rules(
   instalments: Instalments?,
