@@ -1,8 +1,4 @@
-import ./samples { expense, income, sample_rules, usual_books }
-
-fn books_of(year: Year, take lines: List<Account>) -> Books {
-  Books { year, regime: "resident", accounts: lines }
-}
+import ./samples { books_of, expense, income, largest, sample_rules, usual_books }
 
 fn assess(books: Books) -> Assessment { books.assess(sample_rules()) }
 
@@ -119,7 +115,6 @@ test "a year without a rate, or a total that doesn't fit, is refused" {
   expect assess(books_of(2008, [])) fails NoRule { title: "rates", .. }
   expect assess(books_of(each(0, 9999), [])) fails YearOutOfRange {}
 
-  largest = Rupiah.units(Int.max_value())
   expect assess(books_of(2024, [income("revenue", largest)])).charge.tax > 0
   expect assess(books_of(2024, [
     income("revenue", largest),
@@ -137,7 +132,7 @@ test "an unknown kind for this year's loss is refused, whether or not there's a 
 }
 
 test "a prepayment takes the rule of the tax year" {
-  rules = samples.sample_rules_with([
+  rules = samples.rules_adding_rows([
     ("prepayments", "pph_23,2024,non_refundable,yes,"),
     ("prepayments", "pph_23,2025,not_creditable,yes,"),
   ])
@@ -178,7 +173,7 @@ test "books of 40 quadrillion rupiah are assessed, whichever side they're on" {
 }
 
 test "each asset and loss has its own lines, with its own name and legal reference" {
-  rules = samples.sample_rules_with([("assets", "software,2009,4,25,50,no,Art. 11A")])
+  rules = samples.rules_adding_rows([("assets", "software,2009,4,25,50,no,Art. 11A")])
   sale = assets.Disposal { month: YearMonth { year: 2024, month: 10 }, proceeds: 800_000_000 }
   books = Books {
     ..books_of(2024, [income("revenue", 500_000_000)]),
@@ -250,7 +245,8 @@ test "book depreciation is added back even if the register is empty" {
   expect result.charge.tax == 2_200_000_000
 }
 
-const sales = Account { name: "Sales", category: "revenue", credit: 1_000_000_000 }
+// Low enough for the whole relief, so the tax on this alone is 110,000,000.
+const small_sales = income("revenue", 1_000_000_000)
 
 test "a book gain on a van is replaced by the register's" {
   van = Asset {
@@ -261,7 +257,7 @@ test "a book gain on a van is replaced by the register's" {
     disposal: assets.Disposal { month: YearMonth { year: 2024, month: 7 }, proceeds: 250_000_000 },
   }
 
-  books = books_of(2024, [sales, income("book_disposal_result", 200_000_000)])
+  books = books_of(2024, [small_sales, income("book_disposal_result", 200_000_000)])
   result = assess(Books { ..books, assets: [van] })
   expect result.adjustments.map(line => (line.kind, line.amount)) == [
     (:book_asset_entry, -200_000_000),
@@ -272,7 +268,7 @@ test "a book gain on a van is replaced by the register's" {
 }
 
 test "a gain on land is taxed separately, and isn't turnover" {
-  result = assess(books_of(2024, [sales, income("land_sale_result", 200_000_000)]))
+  result = assess(books_of(2024, [small_sales, income("land_sale_result", 200_000_000)]))
   expect result.adjustments.map(line => (line.kind, line.amount, line.basis))
     == [(:separately_taxed_income, -200_000_000, "Art. 4(2)d")]
   expect result.turnover == 1_000_000_000 and result.charge.tax == 110_000_000
@@ -284,7 +280,7 @@ fn disposal_line(name: Str, debit: Amount = 0, credit: Amount = 0) -> Account {
 
 test "book results on disposals that cancel out need no disposal" {
   lines = [disposal_line("Gain", credit: 5_000_000), disposal_line("Loss", debit: 5_000_000)]
-  expect assess(books_of(2024, [sales] + lines)).charge.tax == 110_000_000
+  expect assess(books_of(2024, [small_sales] + lines)).charge.tax == 110_000_000
 }
 
 test "a missing disposal is blamed on the first account of its kind that has a balance" {
@@ -302,7 +298,6 @@ test "a missing disposal is blamed on the first account of its kind that has a b
 }
 
 test "results on disposals that are too large to total are still noticed" {
-  largest = Rupiah.units(Int.max_value())
   gain = disposal_line("Gain", credit: largest)
   cost = expense("deductible_expense", largest)
   books = books_of(2024, [gain, gain, disposal_line("Rest", credit: 0.02), cost, cost])

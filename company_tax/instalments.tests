@@ -3,16 +3,7 @@ import ./accounts { Account }
 import ./assets { Asset, Disposal }
 import ./losses { Loss }
 import ./prepayments { Prepayment }
-import ./samples { expense, income, sample_rules, sample_rules_with }
-
-// A profit of 10,000,000,000, on a turnover that's too high for any relief.
-fn usual_books(year: Year = 2024, more: [Account] = []) -> Books {
-  lines: List<Account> = [
-    income("revenue", 60_000_000_000),
-    expense("deductible_expense", 50_000_000_000),
-  ]
-  Books { year, regime: "resident", accounts: lines + more }
-}
+import ./samples { expense, income, largest, rules_adding_rows, sample_rules, usual_books }
 
 fn plan_of(books: Books, rules: Rules = sample_rules()) -> Instalments {
   books.assess(rules).instalments else panic("the regime has instalments")
@@ -75,7 +66,7 @@ test "a loss that an irregular item caused comes off the regular profit" {
 }
 
 test "an irregular account counts for only as much as is in the fiscal profit" {
-  rules = sample_rules_with([("accounts", "other_disposal_result,2024,disallowed,40,no,yes,")])
+  rules = rules_adding_rows([("accounts", "other_disposal_result,2024,disallowed,40,no,yes,")])
   plan = plan_of(usual_books(more: [expense("other_disposal_result", 100_000_000)]), rules)
   expect plan.irregular == [item("other_disposal_result", -60_000_000)]
   expect plan.regular_profit == 10_000_000_000 and plan.monthly == 183_333_333
@@ -93,7 +84,7 @@ test "the projected tax is at next year's rate, and credits beyond it leave no i
 }
 
 test "the rounding and the relief are next year's too, but accounts and prepayments aren't" {
-  rules = sample_rules_with([
+  rules = rules_adding_rows([
     ("rates", "resident,2025,20,3000000000,50,6000000000,60000000000,4,"),
     ("accounts", "revenue,2025,ordinary,,no,yes,"),
     ("prepayments", "pph_23,2025,refundable,no,"),
@@ -105,7 +96,7 @@ test "the rounding and the relief are next year's too, but accounts and prepayme
 }
 
 test "next year's row decides whether there are instalments" {
-  rules = sample_rules_with([
+  rules = rules_adding_rows([
     ("rates", "resident,2025,22,1000,0,0,0,,"),
     ("rates", "listed,2025,19,1000,0,0,0,4,"),
   ])
@@ -122,7 +113,7 @@ fn sold(id: Str, class: Str, proceeds: Amount) -> Asset {
 }
 
 test "accounts are listed before assets, and items of zero aren't" {
-  rules = sample_rules_with([("accounts", "grants,2009,exempt,,yes,yes,")])
+  rules = rules_adding_rows([("accounts", "grants,2009,exempt,,yes,yes,")])
   books = Books {
     ..usual_books(more: [
       income("other_disposal_result", 3),
@@ -159,8 +150,6 @@ test "a regular profit below zero takes no losses off, and leaves no instalment"
   expect plan.losses == 0 and plan.income == 0 and plan.monthly == 0
 }
 
-const largest = Rupiah.units(Int.max_value())
-
 test "carried losses needn't fit in one total" {
   huge = [Loss { year: 2022, amount: largest }, Loss { year: 2023, amount: largest }]
   expect plan_of(Books { ..usual_books(), losses: huge }).losses == 10_000_000_000
@@ -171,7 +160,7 @@ test "a regular profit that doesn't fit is refused, but only if there are instal
   books = Books { ..usual_books(), accounts: lines }
   expect plan_of(books).regular_profit == largest
 
-  rules = sample_rules_with([("accounts", "rebates,2009,ordinary,,no,no,")])
+  rules = rules_adding_rows([("accounts", "rebates,2009,ordinary,,no,no,")])
   larger = Books { ..books, accounts: books.accounts + [income("rebates", 0.01)] }
   expect larger.assess(rules) fails TooLarge {}
   expect Books { ..larger, regime: "listed" }.assess(rules).fiscal_profit == 0.01
@@ -199,7 +188,7 @@ test "the new instalment starts when the return is filed, or when it's due if th
 
 test "the return month is next year's, and may be any month of the book year" {
   return_month = each(1..=12)
-  rules = sample_rules_with([("rates", "resident,2025,22,1000,0,0,0,{return_month},")])
+  rules = rules_adding_rows([("rates", "resident,2025,22,1000,0,0,0,{return_month},")])
   months = plan_of(Books { ..usual_books(), first_month: each(1, 7, 8) }, rules).months
   expect months.size == 12 and months.count(entry => entry.amount is none) == return_month - 1
 }

@@ -24,7 +24,7 @@ fn Company.rules(self) -> Rules {
     rows.push(("rates", "listed,2023,19,1000,0,0,0,6,"))
   }
 
-  samples.sample_rules_with(rows)
+  samples.rules_adding_rows(rows)
 }
 
 // Returns the calendar month that's at this position in a tax year.
@@ -55,7 +55,7 @@ data Events {
   land_gain: Figure,
   prize: Figure,
   loss_on_shares: Figure,
-  installments: Figure,
+  instalments: Figure,
   foreign_tax: Figure,
   withheld: u32,  // These two are in sen, and small enough to leave an instalment.
   withheld_on_prize: u32,
@@ -208,7 +208,7 @@ fn Model.run(edit self, year: Int, events: Events) -> Outcome {
   Outcome {
     taxable,
     tax,
-    balance: balance - events.installments.in_sen() - events.withheld - events.withheld_on_prize,
+    balance: balance - events.instalments.in_sen() - events.withheld - events.withheld_on_prize,
     asset_values: @assets.map(asset => asset.value),
     losses: @losses.map(loss => loss.left),
     projection: @project(year, events, regular_profit, regular_turnover, credits),
@@ -237,7 +237,7 @@ fn enter(edit books: Books, company: Company, events: Events) {
     samples.expense("book_depreciation", events.book_depreciation.rupiah()),
   ]
   books.prepayments = [
-    Prepayment { kind: "pph_25", amount: events.installments.rupiah() },
+    Prepayment { kind: "pph_25", amount: events.instalments.rupiah() },
     Prepayment { kind: "pph_24", amount: events.foreign_tax.rupiah() },
     Prepayment { kind: "pph_23", amount: Rupiah.units(events.withheld) },
     Prepayment { kind: "pph_23_irregular", amount: Rupiah.units(events.withheld_on_prize) },

@@ -1,4 +1,4 @@
-const largest = Rupiah.units(Int.max_value())
+import ./samples { largest }
 
 test "a total is exact, and is refused only if it doesn't fit" {
   expect total([Rupiah(0.10), 0.20], amount => amount) == 0.30

@@ -3,7 +3,7 @@ import ./table_csv { read_table }
 
 const rules_text = """
   name,from_year,credit,basis
-  installment,2009,refundable,Art. 25
+  instalment,2009,refundable,Art. 25
   foreign,2009,non_refundable,Art. 24
   final,2009,not_creditable,Art. 4(2)
   """
@@ -17,13 +17,13 @@ fn outcome(tax: Amount, paid: [(Str, Amount)]) -> (List<Rupiah>, Rupiah, Rupiah)
 }
 
 test "prepayments leave tax due, or an overpayment" {
-  expect outcome(100, [("installment", 30), ("foreign", 20)]) == ([30, 20], 50, 0)
-  expect outcome(100, [("installment", 100)]) == ([100], 0, 0)
-  expect outcome(0, [("installment", 30)]) == ([30], 0, 30)
+  expect outcome(100, [("instalment", 30), ("foreign", 20)]) == ([30, 20], 50, 0)
+  expect outcome(100, [("instalment", 100)]) == ([100], 0, 0)
+  expect outcome(0, [("instalment", 30)]) == ([30], 0, 30)
 }
 
 test "foreign tax is credited first, but never beyond the tax" {
-  expect outcome(100, [("installment", 30), ("foreign", 80), ("foreign", 80)])
+  expect outcome(100, [("instalment", 30), ("foreign", 80), ("foreign", 80)])
     == ([30, 80, 20], 0, 30)
 }
 

@@ -3,7 +3,7 @@ import ./assessment { Books }
 import ./losses { Loss }
 import ./money { Amount }
 import ./prepayments { Prepayment }
-import ./samples { income, sample_rules, sample_rules_with, usual_books }
+import ./samples { income, largest, rules_adding_rows, sample_rules, usual_books }
 
 fn figures_of(books: Books) -> ReturnFigures { books.assess(sample_rules()).return_figures() }
 
@@ -124,14 +124,13 @@ test "adjustments that each come to zero aren't lost together" {
 }
 
 test "a taxable income with sen drops them too, after the tax is worked out" {
-  rules = sample_rules_with([("rates", "exact,2020,75,0.01,0,0,0,,")])
+  rules = rules_adding_rows([("rates", "exact,2020,75,0.01,0,0,0,,")])
   books = Books { ..usual_books(sales: 1.99, costs: 0), regime: "exact" }
   figures = books.assess(rules).return_figures()
   expect figures.taxable_income == 1 and figures.tax == 1 and figures.adjustments.is_empty()
 }
 
 test "the largest loss and the largest credit fit on a return" {
-  largest: Amount = 92_233_720_368_547_758.07
   figures = figures_of(Books {
     ..usual_books(sales: 0, costs: largest),
     prepayments: [Prepayment { kind: "pph_25", amount: largest }],
@@ -143,7 +142,6 @@ test "the largest loss and the largest credit fit on a return" {
 }
 
 test "a return can have lines that only fit once they've cancelled out" {
-  largest: Amount = 92_233_720_368_547_758.07
   lines = List.filled(101, donations(largest)) + List.filled(101, income("donations", largest))
   figures = figures_of(usual_books(more: lines))
   expect figures.adjustments.size == 202 and figures.fiscal_profit == 10_000_000_000
@@ -179,7 +177,7 @@ test "a return adds up to each total, with an extra line only where it otherwise
     losses: [Loss { year: 2021, amount: Rupiah.units(loss_sen) }],
   }
 
-  result = books.assess(sample_rules_with([("rates", "exact,2020,22,0.01,0,0,0,,")]))
+  result = books.assess(rules_adding_rows([("rates", "exact,2020,22,0.01,0,0,0,,")]))
   figures = result.return_figures()
   expect figures.accounting_profit + figures.adjustments.sum(line => line.amount)
     == figures.taxable_income
@@ -235,7 +233,7 @@ test "a loss of under a rupiah can leave the sen that are dropped as the only li
     losses: [Loss { year: 2021, amount: 0.50 }],
   }
 
-  rules = sample_rules_with([("rates", "exact,2020,22,0.01,0,0,0,,")])
+  rules = rules_adding_rows([("rates", "exact,2020,22,0.01,0,0,0,,")])
   figures = books.assess(rules).return_figures()
   expect figures.fiscal_profit == 10_000_000_000 and figures.adjustments == [sen_dropped(-1)]
   expect figures.taxable_income == 9_999_999_999 and figures.tax == 2_199_999_999

@@ -5,45 +5,14 @@ import ./assets { Asset }
 import ./losses { Loss }
 import ./money { Percent, Rupiah }
 import ./prepayments { Prepayment }
-import ./samples { usual_books }
-
-type Title = accounts | assets | losses | rates | prepayments
-
-// With semicolons, the numbers have decimal commas.
-fn sample_rows(title: Title, separator: csv.Separator) -> List<List<Text>> {
-  var rows = csv.rows(samples.sample_table(title.name), ',')
-  for edit row in rows {
-    for edit cell in row {
-      if separator == ';' and cell.to_float() is not none { cell = cell.replace(".", ",") }
-    }
-  }
-
-  rows
-}
-
-// A row that can have something in each of its table's columns.
-fn Title.full_row(self) -> Int {
-  if self is :accounts { 6 } else { 1 }
-}
-
-// Reads the sample rules with another cell in one table's full row. It's none if they're refused.
-fn rules_with(title: Title, column: Str, cell: Str, separator: csv.Separator) -> Rules? {
-  var rows = sample_rows(title, separator)
-  at = rows[0].find(column) else panic("the table has that column")
-  rows[title.full_row()][at] = cell
-
-  var writer = csv.Writer.for_programs(separator)
-  for row in rows { writer.write_row(row) }
-  rules_with_table(title, writer.take_text()) catch _ { return none }
-}
-
-fn rules_with_table(title: Title, text: Str) -> Rules {
-  Rules.read(name => if name == title.name { text } else { samples.sample_table(name) })
+import ./samples {
+  Ones, Thousands, Title, expense, rules_adding_rate, rules_adding_rows, rules_replacing_cell,
+  rules_replacing_table, rules_without_columns, sample_rows, sample_rules, tax_under, usual_books,
 }
 
 // The columns of amounts and years, where a mark before three digits can only be for thousands.
 fn number_columns(title: Title) -> List<Text> {
-  rows = csv.rows(samples.sample_table(title.name), ',')
+  rows = sample_rows(title)
   var columns = List<Text>()
   for at, column in rows[0] {
     if rows[1][at].to_int() is not none and not column.contains("percent") { columns.push(column) }
@@ -52,15 +21,12 @@ fn number_columns(title: Title) -> List<Text> {
   columns
 }
 
-type Thousands = Int where 1 <= it <= 999
-type Ones = Int where 0 <= it <= 999
-
 test "no table takes a thousands mark for a decimal mark" (thousands: Thousands, ones: Ones) {
   separator: csv.Separator = each(',', ';', '\t')
   cell = "{thousands}{each(".", ",")}{ones.zero_pad(3)}"
   for title in Title.all {
     for column in number_columns(title) {
-      expect rules_with(title, column, cell, separator) is none
+      expect rules_replacing_cell(title, column, cell, separator) is none
     }
   }
 }
@@ -76,30 +42,26 @@ test "sen, a percentage with three places, and a name that looks like a number a
     ("name", "5{mark}100"),
     ("basis", "4{mark}200"),
   )
-  expect rules_with(:rates, column, cell, separator) is not none
+  expect rules_replacing_cell(:rates, column, cell, separator) is not none
 }
 
 test "a row with only one cell filled in is refused, and isn't skipped as blank" {
-  title = each(Title.all).name
-  full = csv.rows(samples.sample_table(title), ',')[1]
+  title = each(Title.all)
+  full = sample_rows(title)[1]
   for at, cell in full {
     if cell.is_empty() { continue }
     row = ",".repeat(at) + cell + ",".repeat(full.size - at - 1)
-    expect samples.sample_rules_with([(title, row)]) fails BadTable { .. }
+    expect rules_adding_rows([(title.name, row)]) fails BadTable { .. }
   }
 }
 
 test "a life or a step of zero is refused" {
-  expect rules_with(:assets, "life_years", "0", ',') is none
-  expect rules_with(:rates, "round_down_to", "0", ',') is none
-}
-
-fn rules_without(columns: [Str]) -> Rules {
-  Rules.read(title => samples.sample_table_without(title, columns))
+  expect rules_replacing_cell(:assets, "life_years", "0") is none
+  expect rules_replacing_cell(:rates, "round_down_to", "0") is none
 }
 
 test "tables have all the columns for instalments, or none" {
-  expect rules_without([]).has_instalment_columns
+  expect rules_without_columns([]).has_instalment_columns
   expect not samples.rules_without_instalments().has_instalment_columns
 }
 
@@ -109,7 +71,7 @@ test "tables with only some of the columns for instalments are refused, naming a
     ("rates", "return_month", each("", "lowers_instalment")),
     ("prepayments", "lowers_instalment", ""),
   )
-  expect rules_without([missing, also_missing]) fails BadTable { title, reason }
+  expect rules_without_columns([missing, also_missing]) fails BadTable { title, reason }
     and title == table_title
     and reason == "there's no column \"{missing}\""
 }
@@ -122,27 +84,17 @@ test "a table with no rows still counts as having its column for instalments" {
 }
 
 test "a return month is from 1 to 12 or blank, and the other two columns can't be blank" {
-  expect rules_with(:rates, "return_month", each("1", "12", ""), ',') is not none
-  expect rules_with(:rates, "return_month", each("0", "13"), ',') is none
-  expect rules_with(:accounts, "is_irregular", "", ',') is none
-  expect rules_with(:prepayments, "lowers_instalment", "", ',') is none
+  expect rules_replacing_cell(:rates, "return_month", each("1", "12", "")) is not none
+  expect rules_replacing_cell(:rates, "return_month", each("0", "13")) is none
+  expect rules_replacing_cell(:accounts, "is_irregular", "") is none
+  expect rules_replacing_cell(:prepayments, "lowers_instalment", "") is none
 }
 
 test "the balance sheet can't be irregular, since it's no part of the profit" {
-  expect samples.sample_rules_with([
-    ("accounts", "cash,2009,balance_sheet,,no,yes,"),
-  ]) fails BadTable { reason, .. } and reason.contains("the balance sheet can't be irregular")
-}
-
-// The sample rules, with a rate for 2024 on line 7.
-fn with_new_rate(percent: Str, separator: Str = ",", name: Str = "resident") -> Rules {
-  row = "{name},2024,PERCENT,1000,50,4800000000,50000000000,4,x\n"
-  text = (samples.sample_table("rates") + row).replace(",", separator)
-  rules_with_table(:rates, text.replace("PERCENT", percent))
-}
-
-fn tax_under(rules: Rules, books: Books = usual_books()) -> Rupiah {
-  books.assess(rules).charge.tax
+  expect rules_adding_rows([("accounts", "cash,2009,balance_sheet,,no,yes,")]) fails BadTable {
+    reason,
+    ..,
+  } and reason.contains("the balance sheet can't be irregular")
 }
 
 test "a rate of 0.22 isn't charged as 0.22%" {
@@ -151,7 +103,7 @@ test "a rate of 0.22 isn't charged as 0.22%" {
     ("0.9999", ",", "99.99% or 0.9999%"),
     ("0,22", ";", "22% or 0,22%"),
   )
-  expect with_new_rate(cell, separator) fails BadTable { title: "rates", reason }
+  expect rules_adding_rate(cell, separator) fails BadTable { title: "rates", reason }
     and reason == "percent: is below 1 and has no percent sign, so write {choices}, on line 7"
 }
 
@@ -166,12 +118,12 @@ test "a rate may have a percent sign" {
     ("0", ",", 0),
     ("12,5%", ";", 1_250_000_000),
   )
-  expect tax_under(with_new_rate(cell, separator)) == Rupiah(tax)
+  expect tax_under(rules_adding_rate(cell, separator)) == Rupiah(tax)
 }
 
 test "a percent sign goes once, straight after a number from 0 to 100" {
   cell = each("101%", "-1%", "20%%", "%", " %", "20 %", "20\t%", "%20", "0.00001%")
-  expect with_new_rate(cell) fails BadTable { title: "rates", reason }
+  expect rules_adding_rate(cell) fails BadTable { title: "rates", reason }
     and reason.starts_with("percent: ")
     and reason.ends_with("on line 7")
 }
@@ -183,25 +135,25 @@ test "a fraction is refused even in a row that the books don't use" {
     ("assets", "group_1,2000,4,25,0.5,no,", "declining_balance_percent"),
     ("accounts", "donations,2010,disallowed,0.5,no,no,", "percent"),
   )
-  expect samples.sample_rules_with([(table_title, row)]) fails BadTable { title, reason }
+  expect rules_adding_rows([(table_title, row)]) fails BadTable { title, reason }
     and title == table_title
     and reason.starts_with("{column}: is below 1")
 }
 
 test "half a percent of the donations can be disallowed, and a bare sign doesn't mean all" {
-  rules = samples.sample_rules_with([("accounts", "donations,2010,disallowed,0.5%,no,no,")])
-  result = usual_books(more: [samples.expense("donations", 1_000_000_000)]).assess(rules)
+  rules = rules_adding_rows([("accounts", "donations,2010,disallowed,0.5%,no,no,")])
+  result = usual_books(more: [expense("donations", 1_000_000_000)]).assess(rules)
   expect result.adjustments.map(line => line.amount) == [5_000_000]
   expect result.charge.tax == 1_981_100_000
 
   row = "donations,2010,disallowed,{each("%", " % ")},no,no,"
-  expect samples.sample_rules_with([("accounts", row)]) fails BadTable { .. }
+  expect rules_adding_rows([("accounts", row)]) fails BadTable { .. }
 }
 
 test "a row with a percent sign keeps the signs, commas and quotes in its basis" {
   row = `donations,2024,disallowed,40%,no,no,"40%, see ""PP 93"""`
-  rules = samples.sample_rules_with([("accounts", row)])
-  result = usual_books(more: [samples.expense("donations", 1_000_000_000)]).assess(rules)
+  rules = rules_adding_rows([("accounts", row)])
+  result = usual_books(more: [expense("donations", 1_000_000_000)]).assess(rules)
   expect result.adjustments.map(line => (line.amount, line.basis))
     == [(400_000_000, `40%, see "PP 93"`)]
   expect result.charge.tax == 2_068_000_000
@@ -210,8 +162,8 @@ test "a row with a percent sign keeps the signs, commas and quotes in its basis"
 test "an amount or a number of years takes no percent sign" {
   title = each(Title.all)
   for column in number_columns(title) {
-    expect rules_with(title, column, "5", ',') is not none
-    expect rules_with(title, column, "5%", ',') is none
+    expect rules_replacing_cell(title, column, "5") is not none
+    expect rules_replacing_cell(title, column, "5%") is none
   }
 }
 
@@ -219,9 +171,9 @@ test "an amount or a number of years takes no percent sign" {
 fn percentage_columns() -> List<(Title, Text)> {
   var found = List<(Title, Text)>()
   for title in Title.all {
-    for column in csv.rows(samples.sample_table(title.name), ',')[0] {
-      if rules_with(title, column, "1.0001", ',') is not none
-          and rules_with(title, column, "101", ',') is none {
+    for column in sample_rows(title)[0] {
+      if rules_replacing_cell(title, column, "1.0001") is not none
+          and rules_replacing_cell(title, column, "101") is none {
         found.push((title, column))
       }
     }
@@ -243,8 +195,8 @@ fn cell_of<Rule: csv.Csv>(rule: Rule, column: Str) -> Text {
 
 // What a cell is taken to mean, or none if it's refused.
 fn percent_read(title: Title, column: Str, cell: Str, separator: csv.Separator) -> Percent? {
-  rules = try rules_with(title, column, cell, separator)
-  name = csv.rows(samples.sample_table(title.name), ',')[title.full_row()][0]
+  rules = try rules_replacing_cell(title, column, cell, separator)
+  name = sample_rows(title)[title.full_row()][0]
   held = match title {
     :accounts => cell_of(rules.accounts.in_force(name, 2009), column)
     :assets => cell_of(rules.assets.in_force(name, 2009), column)
@@ -300,7 +252,7 @@ const amended_losses = """
 
 test "a basis may list a law and its amendments, one to a line" {
   swapped = amended_losses.replace(",", "|").replace(";", ",").replace("|", ";")
-  rules = rules_with_table(:losses, each(amended_losses, swapped))
+  rules = rules_replacing_table(:losses, each(amended_losses, swapped))
   expect tax_under(rules) == 2_200_000_000
 
   loss = Loss { year: 2021, amount: 1_000_000_000 }
@@ -329,7 +281,7 @@ fn Note.text(self) -> Text {
 }
 
 // A sample table with the note as each row's basis, and as all of a column of its own.
-fn with_notes(title: Str, note: Str, is_note_first: Bool, separator: csv.Separator) -> Text {
+fn table_with_notes(title: Str, note: Str, is_note_first: Bool, separator: csv.Separator) -> Text {
   var writer = csv.Writer.for_programs(separator)
   for at, row in take sample_rows(Title.from_name(title) else panic("it's a table"), separator) {
     var cells = row
@@ -353,7 +305,7 @@ fn figures_under(rules: Rules) -> List<Rupiah> {
   }
 
   result = Books {
-    ..usual_books(more: [samples.expense("donations", 1_000_000)]),
+    ..usual_books(more: [expense("donations", 1_000_000)]),
     assets: [press],
     losses: [Loss { year: 2021, amount: 1_000_000_000 }],
     prepayments: [Prepayment { kind: "pph_25", amount: 5_000_000 }],
@@ -367,14 +319,14 @@ test "no basis or note gets a table refused, or changes a figure" (
   is_note_first: Bool,
 ) {
   separator: csv.Separator = each(',', ';', '\t', '|')
-  rules = Rules.read(title => with_notes(title, note.text(), is_note_first, separator))
-  expect figures_under(rules) == figures_under(samples.sample_rules())
+  rules = Rules.read(title => table_with_notes(title, note.text(), is_note_first, separator))
+  expect figures_under(rules) == figures_under(sample_rules())
 }
 
 test "a new rate whose name has a blank braille cell doesn't leave the old one in force" {
   blank = each("\u{3164}", "\u{2800}")
   name = each("{blank}resident", "resi{blank}dent", "resident{blank}", Text(blank))
-  expect with_new_rate("20", name: name) fails BadTable {
+  expect rules_adding_rate("20", name: name) fails BadTable {
     title: "rates",
     reason: "name: has a character that can't be seen, on line 7",
   }
@@ -382,5 +334,5 @@ test "a new rate whose name has a blank braille cell doesn't leave the old one i
 
 test "a regime's name may have a plain space" {
   books = Books { ..usual_books(), regime: "low rate" }
-  expect tax_under(with_new_rate("20", name: "low rate"), books) == 2_000_000_000
+  expect tax_under(rules_adding_rate("20", name: "low rate"), books) == 2_000_000_000
 }
