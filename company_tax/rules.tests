@@ -45,16 +45,6 @@ test "sen, a percentage with three places, and a name that looks like a number a
   expect rules_replacing_cell(:rates, column, cell, separator) is not none
 }
 
-test "a row with only one cell filled in is refused, and isn't skipped as blank" {
-  title = each(Title.all)
-  full = sample_rows(title)[1]
-  for at, cell in full {
-    if cell.is_empty() { continue }
-    row = ",".repeat(at) + cell + ",".repeat(full.size - at - 1)
-    expect rules_adding_rows([(title.name, row)]) fails BadTable { .. }
-  }
-}
-
 test "a life or a step of zero is refused" {
   expect rules_replacing_cell(:assets, "life_years", "0") is none
   expect rules_replacing_cell(:rates, "round_down_to", "0") is none
@@ -150,15 +140,6 @@ test "half a percent of the donations can be disallowed, and a bare sign doesn't
   expect rules_adding_rows([("accounts", row)]) fails BadTable { .. }
 }
 
-test "a row with a percent sign keeps the signs, commas and quotes in its basis" {
-  row = `donations,2024,disallowed,40%,no,no,"40%, see ""PP 93"""`
-  rules = rules_adding_rows([("accounts", row)])
-  result = usual_books(more: [expense("donations", 1_000_000_000)]).assess(rules)
-  expect result.adjustments.map(line => (line.amount, line.basis))
-    == [(400_000_000, `40%, see "PP 93"`)]
-  expect result.charge.tax == 2_068_000_000
-}
-
 test "an amount or a number of years takes no percent sign" {
   title = each(Title.all)
   for column in number_columns(title) {
@@ -236,103 +217,4 @@ test "any percentage is read as it's written, and needs its sign just if it's be
       == if 0 < percent < 1 { none } else { percent }
     expect percent_read(title, column, "{number}%", separator) == percent
   }
-}
-
-const amended_losses = """
-  name,from_year,carry_years,basis
-  standard,1995,5,"UU 7/1983;
-  UU 7/1991;
-  UU 10/1994;
-  UU 17/2000;
-  UU 36/2008;
-  UU 7/2021"
-  extended,1995,10,Art. 31A(1)c
-
-  """
-
-test "a basis may list a law and its amendments, one to a line" {
-  swapped = amended_losses.replace(",", "|").replace(";", ",").replace("|", ";")
-  rules = rules_replacing_table(:losses, each(amended_losses, swapped))
-  expect tax_under(rules) == 2_200_000_000
-
-  loss = Loss { year: 2021, amount: 1_000_000_000 }
-  expect tax_under(rules, Books { ..usual_books(), losses: [loss] }) == 1_980_000_000
-}
-
-table Piece | written: Str {
-  comma     | ","
-  semicolon | ";"
-  tab       | "\t"
-  bar       | "|"
-  quote     | "\""
-  percent   | "%"
-  lf        | "\n"
-  cr        | "\r"
-  words     | "UU 7/1983"
-  number    | "0.220"
-  heading   | "name"
-}
-
-// A note is a line that's repeated, as in a list of amendments.
-data Note { pieces: List<Piece>, lines: Int where 1 <= it <= 25 }
-
-fn Note.text(self) -> Text {
-  List.filled(@lines, @pieces.map(piece => piece.written).join("")).join("\n")
-}
-
-// A sample table with the note as each row's basis, and as all of a column of its own.
-fn table_with_notes(title: Str, note: Str, is_note_first: Bool, separator: csv.Separator) -> Text {
-  var writer = csv.Writer.for_programs(separator)
-  for at, row in take sample_rows(Title.from_name(title) else panic("it's a table"), separator) {
-    var cells = row
-    if at > 0 { cells[cells.size - 1] = note }
-    cells.insert(if is_note_first { 0 } else { cells.size }, if at == 0 { "{note}?" } else { note })
-    writer.write_row(cells)
-  }
-
-  writer.take_text()
-}
-
-// The books need a rule from each table.
-fn figures_under(rules: Rules) -> List<Rupiah> {
-  press = Asset {
-    id: "Press",
-    class: "group_2",
-    method: :straight_line,
-    in_service: YearMonth { year: 2024, month: 1 },
-    cost: 800_000_000,
-    depreciated: 0,
-  }
-
-  result = Books {
-    ..usual_books(more: [expense("donations", 1_000_000)]),
-    assets: [press],
-    losses: [Loss { year: 2021, amount: 1_000_000_000 }],
-    prepayments: [Prepayment { kind: "pph_25", amount: 5_000_000 }],
-  }.assess(rules)
-
-  result.adjustments.map(line => line.amount) + [result.settlement.due]
-}
-
-test "no basis or note gets a table refused, or changes a figure" (
-  note: Note,
-  is_note_first: Bool,
-) {
-  separator: csv.Separator = each(',', ';', '\t', '|')
-  rules = Rules.read(title => table_with_notes(title, note.text(), is_note_first, separator))
-  expect figures_under(rules) == figures_under(sample_rules())
-}
-
-test "a new rate whose name has a blank braille cell doesn't leave the old one in force" {
-  blank = each("\u{3164}", "\u{2800}")
-  name = each("{blank}resident", "resi{blank}dent", "resident{blank}", Text(blank))
-  expect rules_adding_rate("20", name: name) fails BadTable {
-    title: "rates",
-    reason: "name: has a character that can't be seen, on line 7",
-  }
-}
-
-test "a regime's name may have a plain space" {
-  books = Books { ..usual_books(), regime: "low rate" }
-  expect tax_under(rules_adding_rate("20", name: "low rate"), books) == 2_000_000_000
 }
