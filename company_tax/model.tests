@@ -1,7 +1,7 @@
 // Runs a company through several years, beside a plain model that shares no code with the library.
 // The model has the sample rules written into it, counts in sen and depreciates month by month.
 import time { Month, YearMonth }
-import ./accounts { Account, MissingDisposal }
+import ./accounts { MissingDisposal }
 import ./assessment { Books }
 import ./assets { Asset, Disposal, Method, OffSchedule }
 import ./instalments { Instalments }

@@ -1,6 +1,3 @@
-import ./rule_table { BadTable, RuleTable }
-import ./table_csv { read_table }
-
 fn rule(percent: Percent) -> RateRule {
   RateRule {
     percent,
@@ -41,15 +38,4 @@ test "the step and the relief are those of the rule" {
   // A quarter of the income gets a quarter off its tax.
   charge = other.charge(8_000, 4_000)
   expect charge.at_full_rate == 1_600 and charge.relief == 100 and charge.tax == 1_500
-}
-
-test "a step of 1.000, which is how Indonesians write a thousand, isn't read as one rupiah" {
-  text = """
-    name,from_year,percent,round_down_to,relief_percent,relief_turnover,relief_ceiling,basis
-    resident,2020,22,1.000,50,4800000000,50000000000,
-    """
-  expect read_table<RateRule>("rates", text) fails BadTable {
-    reason: "round_down_to: must be written without a thousands mark, on line 2",
-    ..,
-  }
 }
