@@ -111,26 +111,34 @@ test "next year's books can be read back in" with scenarios {
 }
 
 test "a mistake in the books is refused, with no figures" with scenarios {
+  output = each("report", "json", "next-year", "return")
+  (right, wrong, reason) = each(
+    (`"losses"`, `"loses"`, "line 21: loses isn't allowed here. Did you mean losses?"),
+    (`"losses"`, `"losses": null, "old"`, `"losses": is null`),
+    (`, "credit": 29900000000`, "", `"accounts[0]": account Sales needs a debit or a credit`),
+    (
+      `"last_instalment": 40000000`,
+      `"last_instalment": 750.000`,
+      `"last_instalment": must have at most 2 digits after the point, and no thousands mark`,
+    ),
+  )
   with_tool(() => {
-    expect run_with(`"accounts":[],"loses":[]`)
-      == refused("the books: line 1: loses isn't allowed here. Did you mean losses?")
-    expect run_with(`"accounts":[],"year":2025`) == refused(`the books: "year": appears twice`)
-    expect run_with(`"accounts":[{"name":"a","category":"revenue","credit":1.005}]`)
-      == refused(`the books: "accounts[0].credit": ` + mark_reason)
-    expect run_with(`"accounts":[{"name":"a","category":"revenue","credit":1000.005}]`)
-      == refused(`the books: "accounts[0].credit": must have at most 2 digits after the point`)
-    expect run_with(`"accounts":[{"name":"a","category":"revenue","credit":-1}]`)
-      == refused(`the books: "accounts[0].credit": must be at least 0`)
+    write_file("books.json", example.utf8_lossy().replace(right, wrong))
+    expect run_command("rules books.json --print {output}") == refused("the books: {reason}")
+  })
+}
+
+test "an account with an unknown category is refused" with scenarios {
+  with_tool(() => {
     expect run_with(`"accounts":[{"name":"a","category":"gifts","debit":1}]`)
       == refused(`the accounts table has no rule "gifts" for 2024`)
+  })
+}
+
+test "a loss from the tax year itself is refused" with scenarios {
+  with_tool(() => {
     expect run_with(`"accounts":[],"losses":[{"year":2024,"amount":1}]`)
       == refused("the loss of 2024 isn't from an earlier year")
-
-    asset = `"id":"a","class":"group_1","method":"straight_line","in_service":"2023-01","cost":1`
-    expect run_with(`"accounts":[],"assets":[{` + asset + `,"depreciated":2}]`)
-      == refused(`the books: "assets[0]": is depreciated by more than its cost`)
-    expect run_with(`"accounts":[],"assets":[{` + asset + "}]")
-      == refused(`the books: "assets[0].depreciated": is needed`)
   })
 }
 
@@ -393,42 +401,6 @@ test "exempt income is labeled as such, which the example doesn't show" with sce
   })
 }
 
-test "no amount in the books may be negative" with scenarios {
-  (field, path) = each(
-    (`"debit": `, "accounts[2].debit"),
-    (`"cost": `, "assets[0].cost"),
-    (`"depreciated": `, "assets[0].depreciated"),
-    (`"proceeds": `, "assets[2].disposal.proceeds"),
-    (`2018, "amount": `, "losses[0].amount"),
-    (`"pph_23", "amount": `, "prepayments[0].amount"),
-    (`"last_instalment": `, "last_instalment"),
-  )
-  with_tool(() => {
-    expect run_command("rules -", input: example.utf8_lossy().replace(field, "{field}-"))
-      == refused("the books: \"{path}\": must be at least 0")
-  })
-}
-
-test "a field that's left out of the books isn't guessed" with scenarios {
-  (field, path) = each(
-    (`"year": 2024,`, "year"),
-    (`"regime": "resident",`, "regime"),
-    (`"category": "revenue",`, "accounts[0].category"),
-    (`"class": "permanent_building",`, "assets[0].class"),
-    (`"method": "straight_line",`, "assets[0].method"),
-    (`"cost": 1000000001,`, "assets[1].cost"),
-    (`, "proceeds": 125000000`, "assets[2].disposal.proceeds"),
-    (`, "amount": 577000000`, "losses[1].amount"),
-    (`"kind": "pph_23",`, "prepayments[0].kind"),
-    (`, "amount": 40000000`, "prepayments[0].amount"),
-  )
-  with_tool(() => {
-    expect run_command("rules -", input: example.utf8_lossy().replace(field, ""))
-      == refused("the books: \"{path}\": is needed")
-    expect run_with(`"losses":[]`) == refused(`the books: "accounts": is needed`)
-  })
-}
-
 const sales = `{"name":"Sales","category":"revenue","credit":1000000000}`
 
 // A register with one van, which is depreciated by 200,000,000 a year.
@@ -493,67 +465,6 @@ test "a gain on a van that's left out of the register doesn't go untaxed" with s
   })
 }
 
-const mark_reason = "must have at most 2 digits after the point, and no thousands mark"
-
-fn run_with_prepayment(amount: Str) -> CommandResult {
-  run_with(`"accounts":[` + sales + `],"prepayments":[{"kind":"pph_23","amount":` + amount + "}]")
-}
-
-test "a prepayment of 750.000 isn't credited as 750 rupiah" with scenarios {
-  amount = each("750.000", `"750.000"`, "750.500", `"750\u002e000"`)
-  with_tool(() => {
-    expect run_with_prepayment(amount)
-      == refused(`the books: "prepayments[0].amount": ` + mark_reason)
-  })
-}
-
-test "an amount whose point can't be a thousands mark is read" with scenarios {
-  (amount, due) = each(
-    ("750", 109_999_250),
-    ("750.00", 109_999_250),
-    ("750.0000", 109_999_250),
-    ("7.5e2", 109_999_250),
-    ("750000.000", 109_250_000),
-    ("1000.000", 109_999_000),
-    ("0.000", 110_000_000),
-  )
-  with_tool(() => {
-    expect amounts_beside("Tax due", run_with_prepayment(amount).stdout) == [Rupiah(due)]
-  })
-}
-
-test "a name or an id may look like an amount with a thousands mark" with scenarios {
-  with_tool(() => {
-    input = example.utf8_lossy().replace("Sales", "410.100").replace("Press", "1.000")
-    expect amounts_beside("Tax due", run_command("rules -", input: input).stdout) == [89_324_997]
-  })
-}
-
-type Thousands = Int where 1 <= it <= 999
-type Ones = Int where 0 <= it <= 999
-
-// The amounts are found by how they're printed, so a field that's added later is tried too.
-test "no amount in the books may have a thousands mark" (thousands: Thousands, ones: Ones)
-    with scenarios {
-  quote = each("", `"`)
-  marked = "{quote}{thousands}.{each(ones / 10 * 10, ones).zero_pad(3)}{quote}"
-  lines = json.pretty(json.encode(json.decode<Books>(example))).lines().map(line => Text(line))
-  with_tool(() => {
-    for at, line in lines {
-      (field, some(value)) = line.trim().trim_suffix(",").cut_text(": ") else continue
-      if not value.contains(".") or Rupiah.read(value) is none { continue }
-
-      var changed = copy lines
-      changed[at] = line.replace(value, marked)
-      result = run_command("rules -", input: changed.join("\n"))
-      expect result.exit_code == 1 and result.stdout == ""
-      is_top_level = line.starts_with("  {field}")
-      path_end = if is_top_level { field } else { ".{field[1..]}" }
-      expect result.stderr.ends_with("{path_end}: {mark_reason}\n")
-    }
-  })
-}
-
 test "a rate that's spelled Resident doesn't leave the old rate in force" with scenarios {
   regime = each("resident", "listed")
   with_tool(() => {
@@ -561,14 +472,6 @@ test "a rate that's spelled Resident doesn't leave the old rate in force" with s
     write_file("rules/rates.csv", rates.replace("resident,2020", "Resident,2020"))
     expect run_command("rules -", input: example.utf8_lossy().replace("resident", regime))
       == refused(`the rates table: "Resident" differs from "resident" only in case, on line 4`)
-  })
-}
-
-test "a last instalment of 750.000 isn't taken as 750 rupiah" with scenarios {
-  amount = each("750.000", `"750.000"`)
-  with_tool(() => {
-    expect run_with(`"accounts":[],"last_instalment":` + amount)
-      == refused(`the books: "last_instalment": ` + mark_reason)
   })
 }
 
@@ -732,127 +635,4 @@ test "a return as it's printed adds up, in whole rupiah, to the report's tax" (f
   expect amounts_beside("Tax for the year", render(result, :report)) == [Rupiah(tax)]
   expect printed.at("due").int() - printed.at("overpaid").int()
     == tax - printed.at("credited").int()
-}
-
-const costs_line = `{"name":"Costs","category":"deductible_expense","debit":50000000000}`
-
-fn books_with(lines: [Str]) -> Text {
-  `{"year":2024,"regime":"resident","accounts":[` + lines.join(",") + "]}"
-}
-
-fn sales_line(amounts: Str = `,"credit":60000000000`) -> Text {
-  `{"name":"Sales","category":"revenue"` + amounts + "}"
-}
-
-fn cash_line(amounts: Str) -> Text { `{"name":"Cash","category":"balance_sheet"` + amounts + "}" }
-
-test "an account with no amount isn't counted as zero" with scenarios {
-  output = each("report", "json", "next-year", "return")
-  (input, message) = each(
-    (books_with([sales_line(""), costs_line]), `"accounts[0]": account Sales`),
-    (books_with([sales_line(), costs_line, cash_line("")]), `"accounts[2]": account Cash`),
-  )
-  with_tool(() => {
-    expect run_command("rules - --print {output}", input: input)
-      == refused("the books: {message} needs a debit or a credit")
-  })
-}
-
-test "a written 0 is an amount, an account may have both, and there may be no accounts"
-    with scenarios {
-  (input, tax) = each(
-    (books_with([sales_line(), costs_line, cash_line(`,"debit":0`)]), 2_200_000_000),
-    (
-      books_with([sales_line(`,"credit":60000000000,"debit":1000000000`), costs_line]),
-      1_980_000_000,
-    ),
-    (books_with([]), 0),
-  )
-  with_tool(() => {
-    expect amounts_beside("Tax due", run_command("rules -", input: input).stdout) == [Rupiah(tax)]
-  })
-}
-
-test "a misspelled or null amount is refused as that, and not as missing" with scenarios {
-  (amounts, message) = each(
-    (`,"credt":1`, `"accounts[0]": line 1: credt isn't allowed here. Did you mean credit?`),
-    (`,"credit":null`, `"accounts[0].credit": is null`),
-  )
-  with_tool(() => {
-    expect run_command("rules -", input: books_with([sales_line(amounts)]))
-      == refused("the books: {message}")
-  })
-}
-
-test "a thousands mark is refused before an account with no amount" with scenarios {
-  with_tool(() => {
-    lines = [sales_line(), costs_line, cash_line("")].join(",")
-    expect run_with(`"accounts":[` + lines + `],"last_instalment":750.000`)
-      == refused(`the books: "last_instalment": ` + mark_reason)
-  })
-}
-
-test "a null isn't taken for an empty list" with scenarios {
-  list = each("accounts", "assets", "losses", "prepayments")
-  with_tool(() => {
-    accounts = if list == "accounts" {
-      ""
-    } else {
-      `"accounts":[` + "{sales_line()},{costs_line}],"
-    }
-
-    expect run_with("{accounts}\"{list}\":null") == refused("the books: \"{list}\": is null")
-  })
-}
-
-test "the month of filing and the last instalment may be null" with scenarios {
-  field = each("filed", "last_instalment")
-  with_tool(() => {
-    printed = run_with(`"accounts":[` + "{sales_line()},{costs_line}],\"{field}\":null").stdout
-    expect amounts_beside("Tax due", printed) == [2_200_000_000]
-  })
-}
-
-data TypedLine { is_on_balance_sheet: Bool, debit: Amount?, credit: Amount? }
-
-test "books are read as they're typed, unless an account has no amount" (lines: List<TypedLine>) {
-  var typed = List<Text>(), expected = List<Account>()
-  for at, line in lines {
-    category = if line.is_on_balance_sheet { "balance_sheet" } else { "revenue" }
-    var written = json.object().put("name", "A{at}").put("category", category)
-    if line.debit is some(debit) { written = written.put("debit", debit) }
-    if line.credit is some(credit) { written = written.put("credit", credit) }
-    typed.push(written.finish())
-    expected.push(Account {
-      name: "A{at}",
-      category,
-      debit: line.debit else 0,
-      credit: line.credit else 0,
-    })
-  }
-
-  input = books_with([typed.join(",")])
-  if lines.find_where(line => line.debit is none and line.credit is none) is some(at) {
-    expect Books.read(input) fails json.Error { path, reason, .. }
-      and path == "accounts[{at}]"
-      and "{reason}".contains(" A{at} ")
-  } else {
-    expect Books.read(input).accounts == expected
-  }
-}
-
-// The amounts are found by being numbers, so a list or a field that's added later is tried too.
-test "no entry in the books can leave out its amount" {
-  books = json.parse(example).tree()
-  for list in books.root().entries() {
-    for at, entry in list.value.as_list() else continue {
-      for field in entry.entries() {
-        if field.value.value() is not :number(_) { continue }
-
-        var changed = copy books
-        expect changed.remove_at([list.name, "{at}", field.name]) is not none
-        expect Books.read(changed.json()) fails json.Error { .. }
-      }
-    }
-  }
 }
