@@ -1,7 +1,7 @@
 // These tests run the real main on a simulated machine.
 import company_tax { Account, Amount, Asset, Disposal, Loss, Prepayment, ReturnFigures, Rupiah }
-import time
 import server/scenarios { CommandResult, run_command, start_command, write_file }
+import ./helpers { Figures, amounts_beside, assess }
 
 const example: [u8] = embed "../example/books-2024.json"
 const example_report: [u8] = embed "../example/report-2024.txt"
@@ -22,73 +22,9 @@ fn run_with(fields: Str) -> CommandResult {
   run_command("rules -", input: `{"year":2024,"regime":"resident",` + fields + "}")
 }
 
-// Returns a report without the instalments that it ends with.
-fn this_years_part(printed: Str) -> Text { printed.cut_text("\nInstalments for tax year").0 }
-
 test "the example's report" with scenarios {
   with_tool(() => {
     expect run_command("rules books.json") == CommandResult { stdout: example_report.utf8_lossy() }
-  })
-}
-
-test "a report of a loss and an overpayment" with scenarios {
-  with_tool(() => {
-    accounts = `"accounts":[{"name":"Wages","category":"deductible_expense","debit":500}]`
-    expect run_with(accounts + `,"prepayments":[{"kind":"pph_25","amount":30}]`).stdout == """
-      Tax year 2024, in rupiah
-
-      Accounting profit    -500.00
-      Fiscal profit        -500.00
-        Loss of this year   500.00
-      Taxable income          0.00
-
-      Tax at 22%              0.00  Art. 17(1)b and 31E
-      Tax for the year        0.00
-        Prepaid: pph_25     -30.00  Art. 25
-      Tax due                 0.00
-      Overpaid               30.00
-
-      Loss                                 Amount  Used  Expired  Carried
-      2024, standard, usable through 2029  500.00  0.00     0.00   500.00
-
-      Instalments for tax year 2025
-
-      This year's fiscal profit           -500.00
-      Regular profit                      -500.00
-        Raised to zero                     500.00
-      Projected income                       0.00
-
-      Projected tax, on turnover of 0.00     0.00
-      Twelve instalments                     0.00
-      New instalment                         0.00
-
-      Month    Instalment
-      2025-01   not known
-      2025-02   not known
-      2025-03   not known
-      2025-04        0.00
-      2025-05        0.00
-      2025-06        0.00
-      2025-07        0.00
-      2025-08        0.00
-      2025-09        0.00
-      2025-10        0.00
-      2025-11        0.00
-      2025-12        0.00
-
-      """
-  })
-}
-
-test "the list of losses shows when a longer period has carried on" with scenarios {
-  with_tool(() => {
-    accounts = `"accounts":[{"name":"Wages","category":"deductible_expense","debit":100000000}]`
-    losses = `"new_loss_kind":"extended","losses":[{"year":2022,"amount":50000000}]`
-    expect this_years_part(run_with("{accounts},{losses}").stdout).lines().last_items(2).join("\n")
-      == """
-        2022, standard, usable through 2027   50,000,000.00  0.00     0.00   50,000,000.00
-        2024, extended, usable through 2034  100,000,000.00  0.00     0.00  100,000,000.00
-        """
   })
 }
 
@@ -176,228 +112,15 @@ test "output that's lost exits with 3" with scenarios {
   })
 }
 
-// Between them, these make every kind of line that a report can have.
-data Figures {
-  first_month: time.Month,
-  sales: u32,
-  costs: u32,
-  gifts: u32,
-  interest: u32,
-  dividends: u32,
-  book_depreciation: u32,
-  van_cost: u32,
-  van_proceeds: u32?,
-  old_loss: u32,
-  recent_loss: u32,
-  foreign_tax: u32,
-  withheld: u32,
-  installments: u32,
-  prize: u32,
-  loss_on_shares: u32,
-  last_instalment: u32?,
-}
-
-fn sen(units: u32) -> Amount { Rupiah.units(units) }
-
-fn Figures.books(self) -> Books {
-  month = time.YearMonth { year: 2024, month: 7 }
-  van = Asset {
-    id: "Van",
-    class: "group_2",
-    method: :declining_balance,
-    in_service: time.YearMonth { year: 2022, month: 3 },
-    cost: sen(@van_cost),
-    depreciated: sen(@van_cost / 3),
-    is_depreciated_confirmed: true,
-    disposal: @van_proceeds.map(proceeds => Disposal { month, proceeds: sen(proceeds) }),
-  }
-
-  Books {
-    year: 2024,
-    first_month: @first_month,
-    regime: "resident",
-    new_loss_kind: "extended",
-    accounts: [
-      Account { name: "Sales", category: "revenue", credit: sen(@sales) },
-      Account { name: "Costs", category: "deductible_expense", debit: sen(@costs) },
-      Account { name: "Gifts", category: "donations", debit: sen(@gifts) },
-      Account { name: "Interest", category: "deposit_interest", credit: sen(@interest) },
-      Account { name: "Dividends", category: "exempt_dividends", credit: sen(@dividends) },
-      Account { name: "Wear", category: "book_depreciation", debit: sen(@book_depreciation) },
-      Account { name: "Prize", category: "irregular_income", credit: sen(@prize) },
-      Account { name: "Shares", category: "other_disposal_result", debit: sen(@loss_on_shares) },
-    ],
-    assets: [van],
-    losses: [
-      Loss { year: 2019, amount: sen(@old_loss) },
-      Loss { year: 2023, kind: "extended", amount: sen(@recent_loss) },
-    ],
-    prepayments: [
-      Prepayment { kind: "pph_24", amount: sen(@foreign_tax) },
-      Prepayment { kind: "pph_23", amount: sen(@withheld) },
-      Prepayment { kind: "pph_25", amount: sen(@installments) },
-    ],
-    last_instalment: @last_instalment.map(sen),
-  }
-}
-
-fn assessed_by_the_library(books: Books) -> Assessment {
-  files = Map.of(company_tax.sample_rule_files, ((name, bytes)) => (Text(name), bytes.utf8_lossy()))
-  books.assess(Rules.read(title => files["{title}.csv"]))
-}
-
 test "the JSON that's printed is all of the library's answer" (figures: Figures) with scenarios {
   with_tool(() => {
-    expected = assessed_by_the_library(figures.books())
+    expected = assess(figures.books())
     write_file("books.json", json.encode(figures.books()))
     expect json.decode<Assessment>(run_command("rules books.json --print json").stdout) == expected
     expect json.decode_strict<Books>(run_command("rules books.json --print next-year").stdout)
       == expected.next_year
     expect json.decode_strict<ReturnFigures>(run_command("rules books.json --print return").stdout)
       == expected.return_figures()
-  })
-}
-
-// Returns the amounts in one line of a report, whose columns are at least two spaces apart.
-fn amounts_in(line: Str) -> List<Rupiah> {
-  line.split_text("  ").filter_map(cell => Rupiah.read(cell.trim().replace(",", "")))
-}
-
-fn amounts_beside(label: Str, printed: Str) -> List<Rupiah> {
-  printed.lines().filter(line => line.starts_with(label)).flat_map(line => amounts_in(line))
-}
-
-// Adds a total to the indented lines below it, as a reader would.
-fn added_up_from(label: Str, printed: Str) -> Rupiah {
-  lines = printed.lines()
-  top = lines.find_where(line => line.starts_with(label)) else panic("there's no {label}")
-  var total = amounts_in(lines[top]).sum()
-  for line in lines[top + 1..] {
-    if not line.starts_with(" ") { break }
-    total += amounts_in(line).sum()
-  }
-
-  total
-}
-
-test "a report adds up as it's printed, and has the library's figures" (figures: Figures) {
-  result = assessed_by_the_library(figures.books())
-  printed = render(result, :report)
-  expect added_up_from("Accounting profit", printed) == result.fiscal_profit
-  expect added_up_from("Fiscal profit", printed) == result.taxable_income
-  expect added_up_from("Tax at", printed) == result.charge.tax
-  expect added_up_from("Tax for the year", printed)
-    == result.settlement.due - result.settlement.overpaid
-
-  expect amounts_beside("Accounting profit", printed) == [result.accounting_profit]
-  expect amounts_beside("Fiscal profit", printed) == [result.fiscal_profit]
-  expect amounts_beside("Taxable income", printed) == [result.taxable_income]
-  expect amounts_beside("Tax for the year", printed) == [result.charge.tax]
-  expect amounts_beside("Tax due", printed) == [result.settlement.due]
-  expect amounts_beside("Overpaid", printed).sum() == result.settlement.overpaid
-
-  van = result.assets[0]
-  expect amounts_beside("Van", printed)
-    == [van.asset.cost, van.asset.depreciated, van.depreciation, van.value_left]
-  for entry in result.losses {
-    label = "{entry.loss.year}, {entry.loss.kind}, usable through {entry.last_year}"
-    expect amounts_beside(label, printed)
-      == [entry.loss.amount, entry.used, entry.expired, entry.carried]
-  }
-}
-
-test "the instalments' steps add up as they're printed, and have the library's figures" (
-  figures: Figures,
-) {
-  result = assessed_by_the_library(figures.books())
-  plan = result.instalments else panic("a resident has instalments")
-  printed = render(result, :report)
-  expect added_up_from("This year's fiscal profit", printed) == plan.regular_profit
-  expect added_up_from("Regular profit", printed) == plan.income
-  expect added_up_from("Projected tax", printed) == plan.monthly * 12
-
-  expect amounts_beside("This year's fiscal profit", printed) == [result.fiscal_profit]
-  expect amounts_beside("  Irregular", printed) == plan.irregular.map(item => -item.amount)
-  expect amounts_beside("Regular profit", printed) == [plan.regular_profit]
-  expect amounts_beside("  Losses carried", printed).sum() == -plan.losses
-  expect amounts_beside("Projected income", printed) == [plan.income]
-  expect amounts_beside("Projected tax", printed) == [plan.tax]
-  expect amounts_beside("  This year's credits", printed).sum() == -plan.credits
-  expect amounts_beside("Twelve instalments", printed) == [plan.monthly * 12]
-  expect amounts_beside("New instalment", printed) == [plan.monthly]
-  for entry in plan.months {
-    expect amounts_beside("{entry.month}", printed).first() == entry.amount
-  }
-}
-
-test "one very long name doesn't pad every line of the report" {
-  gift = Account { name: "Gift", category: "donations", debit: 1 }
-  accounts = List.filled(100, gift) + [Account { ..gift, name: "x".repeat(10_000) }]
-  result = assessed_by_the_library(Books { year: 2024, regime: "resident", accounts })
-  expect render(result, :report).size < 30_000
-}
-
-type Repeats = Int where 1 <= it <= 300
-
-fn report_with_names(figures: Figures, name: Str) -> Text {
-  var result = assessed_by_the_library(figures.books())
-  for edit line in result.adjustments { line.subject = name }
-  if edit result.instalments is some(plan) {
-    for edit item in plan.irregular { item.subject = name }
-  }
-
-  result.assets[0].asset.id = name
-  result.losses[0].loss.kind = name
-  result.settlement.credits[0].prepayment.kind = name
-  render(result, :report)
-}
-
-test "a report has all of any name, and no line grows with it" (
-  figures: Figures,
-  piece: Text,
-  repeats: Repeats,
-) {
-  name = "{piece}§".repeat(repeats)
-  printed = report_with_names(figures, name)
-  expect printed.lines().all(line => line.char_count() <= 160)
-  expect printed.count("§") == report_with_names(figures, "§").count("§") * name.count("§")
-}
-
-test "a label is wrapped by its width on the screen" {
-  accounts = [Account { name: "😀日§".repeat(21), category: "donations", debit: 1 }]
-  result = assessed_by_the_library(Books { year: 2024, regime: "resident", accounts })
-  expect render(result, :report).lines()[2] == "Accounting profit".pad_end(78) + "-1.00"
-}
-
-test "a long label is wrapped, and keeps its figure even if it's blank" {
-  name = "Gifts to the village festival, the school's sports day and the harbor regatta"
-  accounts = [Account { name, category: "donations", debit: 5 }]
-  asset = Asset {
-    id: " ".repeat(100),
-    class: "group_1",
-    method: :straight_line,
-    in_service: time.YearMonth { year: 2010, month: 1 },
-    cost: 7,
-    depreciated: 7,
-  }
-
-  books = Books { year: 2024, regime: "resident", accounts, assets: [asset] }
-  printed = render(assessed_by_the_library(books), :report)
-  this_year = this_years_part(printed)
-  lines = this_year.lines()
-  expect lines[2..6].join("\n") == """
-    Accounting profit                                                         -5.00
-      Disallowed expense: Gifts to the village festival, the school's sports   5.00  Art. 9(1)g
-        day and the harbor regatta
-    Fiscal profit                                                              0.00
-    """
-  expect amounts_in(lines[lines.size - 1]) == [7, 7, 0, 0]
-}
-
-test "exempt income is labeled as such, which the example doesn't show" with scenarios {
-  with_tool(() => {
-    printed = run_with(`"accounts":[{"name":"Shares","category":"exempt_dividends","credit":5}]`)
-    expect printed.stdout.lines().has("  Exempt income: Shares  -5.00  Art. 4(3)f")
   })
 }
 
@@ -533,12 +256,6 @@ test "a listed company has no instalments, and its report says so" with scenario
   })
 }
 
-test "the report says why a schedule past 9999 is missing" {
-  books = Books { year: 9998, first_month: 2, regime: "resident", accounts: [] }
-  expect render(assessed_by_the_library(books), :report).lines().last()
-    == "No instalments were worked out for 9999, since the next book year ends after 9999."
-}
-
 test "the largest regular loss is reported, and one sen more is refused" with scenarios {
   largest = `{"name":"Costs","category":"deductible_expense","debit":92233720368547758.07}`
   fee = `{"name":"Fee","category":"deductible_expense","debit":0.01}`
@@ -622,7 +339,7 @@ test "books that are refused for the report are refused for the return" with sce
 }
 
 test "a return as it's printed adds up, in whole rupiah, to the report's tax" (figures: Figures) {
-  result = assessed_by_the_library(figures.books())
+  result = assess(figures.books())
   written = render(result, :return_figures)
   expect written.lines().all(line => line.contains(`"basis"`) or not line.contains("."))
 
