@@ -13,6 +13,8 @@ fn truck(year: Year, month: Month) -> Asset {
   }
 }
 
+// The reconciliation and the tax
+
 test "a year goes from the accounts to the tax due" {
   books = Books {
     ..books_of(2024, [
@@ -56,6 +58,58 @@ test "a new loss and the rounding are listed, so that the reconciliation is exac
   expect earned.adjustments.map(line => (line.kind, line.amount)) == [(:rounding, -999.99)]
   expect earned.taxable_income == 5_000
 }
+
+test "each asset and loss has its own lines, with its own name and legal reference" {
+  rules = samples.rules_adding_rows([("assets", "software,2009,4,25,50,no,Art. 11A")])
+  sale = assets.Disposal { month: YearMonth { year: 2024, month: 10 }, proceeds: 800_000_000 }
+  books = Books {
+    ..books_of(2024, [income("revenue", 500_000_000)]),
+    assets: [
+      truck(2024, 1),
+      Asset { ..truck(2024, 1), id: "payroll", class: "software", disposal: sale },
+    ],
+    losses: [Loss { year: 2023, amount: 300 }, Loss { year: 2016, kind: "extended", amount: 200 }],
+  }
+
+  result = books.assess(rules)
+  expect result.adjustments.map(line => (line.kind, line.subject, line.amount, line.basis)) == [
+    (:tax_depreciation, "truck", -120_000_000, "Art. 11"),
+    (:tax_depreciation, "payroll", -180_000_000, "Art. 11A"),
+    (:tax_disposal, "payroll", 20_000_000, "Art. 11A"),
+    (:loss_used, "2016", -200, "Art. 31A(1)c"),
+    (:loss_used, "2023", -300, "Art. 6(2)"),
+    (:rounding, "", -500, ""),
+  ]
+}
+
+test "a prepayment takes the rule of the tax year" {
+  rules = samples.rules_adding_rows([
+    ("prepayments", "pph_23,2024,non_refundable,yes,"),
+    ("prepayments", "pph_23,2025,not_creditable,yes,"),
+  ])
+  (year, kind, credited) = each(
+    (2023, prepayments.Creditability.refundable, 500),
+    (2024, :non_refundable, 110),
+    (2025, :not_creditable, 0),
+  )
+  books = Books {
+    ..books_of(year, [income("revenue", 1_000)]),
+    first_month: each(1, 10),
+    prepayments: [Prepayment { kind: "pph_23", amount: 500 }],
+  }
+
+  line = books.assess(rules).settlement.credits[0]
+  expect line.credit == kind and line.credited == Rupiah(credited)
+}
+
+test "books of 40 quadrillion rupiah are assessed, whichever side they're on" {
+  amount: Amount = 40_000_000_000_000_000
+  expect assess(books_of(2024, [income("revenue", amount)])).charge.tax == 8_800_000_000_000_000
+  expect assess(books_of(2024, [expense("deductible_expense", amount)])).next_year.losses
+    == [Loss { year: 2024, amount }]
+}
+
+// What's carried into next year
 
 test "losses follow the example in the law's elucidation of Article 6(2)" {
   profits: List<Rupiah> = [-1_200, 200, -300, 0, 100, 800, 500]
@@ -101,6 +155,8 @@ test "next year's books keep the company's settings, and all that describes an a
   }
 }
 
+// Assets
+
 fn truck_depreciation(first_month: Month) -> Rupiah {
   books = Books { ..books_of(2024, []), first_month, assets: [truck(2024, 7)] }
   assess(books).assets[0].depreciation
@@ -109,110 +165,6 @@ fn truck_depreciation(first_month: Month) -> Rupiah {
 test "tax year 2024 is July 2024 to June 2025, but August 2023 to July 2024" {
   expect truck_depreciation(7) == 120_000_000
   expect truck_depreciation(8) == 10_000_000
-}
-
-test "a year without a rate, or a total that doesn't fit, is refused" {
-  expect assess(books_of(2008, [])) fails NoRule { title: "rates", .. }
-  expect assess(books_of(each(0, 9999), [])) fails YearOutOfRange {}
-
-  expect assess(books_of(2024, [income("revenue", largest)])).charge.tax > 0
-  expect assess(books_of(2024, [
-    income("revenue", largest),
-    income("revenue", 0.01),
-  ])) fails TooLarge {}
-
-  costs = [expense("deductible_expense", largest), expense("deductible_expense", 0.01)]
-  expect assess(books_of(2024, costs)) fails TooLarge {}
-}
-
-test "an unknown kind for this year's loss is refused, whether or not there's a loss" {
-  lines = [income("revenue", each(0, 5_000, 9_000)), expense("deductible_expense", 5_000)]
-  books = Books { ..books_of(2024, lines), new_loss_kind: "endless" }
-  expect assess(books) fails NoRule { title: "losses", name: "endless", year: 2024 }
-}
-
-test "a prepayment takes the rule of the tax year" {
-  rules = samples.rules_adding_rows([
-    ("prepayments", "pph_23,2024,non_refundable,yes,"),
-    ("prepayments", "pph_23,2025,not_creditable,yes,"),
-  ])
-  (year, kind, credited) = each(
-    (2023, prepayments.Creditability.refundable, 500),
-    (2024, :non_refundable, 110),
-    (2025, :not_creditable, 0),
-  )
-  books = Books {
-    ..books_of(year, [income("revenue", 1_000)]),
-    first_month: each(1, 10),
-    prepayments: [Prepayment { kind: "pph_23", amount: 500 }],
-  }
-
-  line = books.assess(rules).settlement.credits[0]
-  expect line.credit == kind and line.credited == Rupiah(credited)
-}
-
-test "an entry with no rule is refused, even if it couldn't change the tax" {
-  empty = books_of(2024, [])
-  ship = Asset { ..truck(2024, 1), class: "unknown", cost: 0 }
-  (title, books) = each(
-    ("rates", Books { ..empty, regime: "unknown" }),
-    ("accounts", Books { ..empty, accounts: [income("unknown", 0)] }),
-    ("assets", Books { ..empty, assets: [ship] }),
-    ("losses", Books { ..empty, losses: [Loss { year: 2000, kind: "unknown", amount: 0 }] }),
-    ("prepayments", Books { ..empty, prepayments: [Prepayment { kind: "unknown", amount: 0 }] }),
-  )
-
-  expect assess(books) fails NoRule { title: named, name: "unknown", .. } and named == title
-}
-
-test "books of 40 quadrillion rupiah are assessed, whichever side they're on" {
-  amount: Amount = 40_000_000_000_000_000
-  expect assess(books_of(2024, [income("revenue", amount)])).charge.tax == 8_800_000_000_000_000
-  expect assess(books_of(2024, [expense("deductible_expense", amount)])).next_year.losses
-    == [Loss { year: 2024, amount }]
-}
-
-test "each asset and loss has its own lines, with its own name and legal reference" {
-  rules = samples.rules_adding_rows([("assets", "software,2009,4,25,50,no,Art. 11A")])
-  sale = assets.Disposal { month: YearMonth { year: 2024, month: 10 }, proceeds: 800_000_000 }
-  books = Books {
-    ..books_of(2024, [income("revenue", 500_000_000)]),
-    assets: [
-      truck(2024, 1),
-      Asset { ..truck(2024, 1), id: "payroll", class: "software", disposal: sale },
-    ],
-    losses: [Loss { year: 2023, amount: 300 }, Loss { year: 2016, kind: "extended", amount: 200 }],
-  }
-
-  result = books.assess(rules)
-  expect result.adjustments.map(line => (line.kind, line.subject, line.amount, line.basis)) == [
-    (:tax_depreciation, "truck", -120_000_000, "Art. 11"),
-    (:tax_depreciation, "payroll", -180_000_000, "Art. 11A"),
-    (:tax_disposal, "payroll", 20_000_000, "Art. 11A"),
-    (:loss_used, "2016", -200, "Art. 31A(1)c"),
-    (:loss_used, "2023", -300, "Art. 6(2)"),
-    (:rounding, "", -500, ""),
-  ]
-}
-
-test "a refusal names the asset or the loss that's at fault" {
-  books = books_of(2024, [])
-  crane = Asset { ..truck(2024, 1), id: "crane" }
-  expect assess(Books { ..books, assets: [truck(2024, 1), crane, crane] }) fails BadAsset {
-    id: "crane",
-    fault: :listed_twice,
-  }
-
-  expect assess(Books { ..books, assets: [crane, truck(2025, 1)] }) fails BadAsset {
-    id: "truck",
-    fault: :not_yet_in_service,
-  }
-
-  early = Loss { year: 2020, amount: 1 }
-  expect assess(Books { ..books, losses: [early, Loss { ..early, year: 2030 }] }) fails BadLoss {
-    year: 2030,
-    fault: :not_earlier,
-  }
 }
 
 test "an asset's schedule follows the company's book years" {
@@ -244,6 +196,8 @@ test "book depreciation is added back even if the register is empty" {
   expect result.adjustments.map(line => line.amount) == [100_000_000]
   expect result.charge.tax == 2_200_000_000
 }
+
+// Disposals
 
 // Low enough for the whole relief, so the tax on this alone is 110,000,000.
 const small_sales = income("revenue", 1_000_000_000)
@@ -302,6 +256,62 @@ test "results on disposals that are too large to total are still noticed" {
   cost = expense("deductible_expense", largest)
   books = books_of(2024, [gain, gain, disposal_line("Rest", credit: 0.02), cost, cost])
   expect assess(books) fails MissingDisposal { account: "Gain" }
+}
+
+// Other refusals
+
+test "a year without a rate, or a total that doesn't fit, is refused" {
+  expect assess(books_of(2008, [])) fails NoRule { title: "rates", .. }
+  expect assess(books_of(each(0, 9999), [])) fails YearOutOfRange {}
+
+  expect assess(books_of(2024, [income("revenue", largest)])).charge.tax > 0
+  expect assess(books_of(2024, [
+    income("revenue", largest),
+    income("revenue", 0.01),
+  ])) fails TooLarge {}
+
+  costs = [expense("deductible_expense", largest), expense("deductible_expense", 0.01)]
+  expect assess(books_of(2024, costs)) fails TooLarge {}
+}
+
+test "an entry with no rule is refused, even if it couldn't change the tax" {
+  empty = books_of(2024, [])
+  ship = Asset { ..truck(2024, 1), class: "unknown", cost: 0 }
+  (title, books) = each(
+    ("rates", Books { ..empty, regime: "unknown" }),
+    ("accounts", Books { ..empty, accounts: [income("unknown", 0)] }),
+    ("assets", Books { ..empty, assets: [ship] }),
+    ("losses", Books { ..empty, losses: [Loss { year: 2000, kind: "unknown", amount: 0 }] }),
+    ("prepayments", Books { ..empty, prepayments: [Prepayment { kind: "unknown", amount: 0 }] }),
+  )
+
+  expect assess(books) fails NoRule { title: named, name: "unknown", .. } and named == title
+}
+
+test "an unknown kind for this year's loss is refused, whether or not there's a loss" {
+  lines = [income("revenue", each(0, 5_000, 9_000)), expense("deductible_expense", 5_000)]
+  books = Books { ..books_of(2024, lines), new_loss_kind: "endless" }
+  expect assess(books) fails NoRule { title: "losses", name: "endless", year: 2024 }
+}
+
+test "a refusal names the asset or the loss that's at fault" {
+  books = books_of(2024, [])
+  crane = Asset { ..truck(2024, 1), id: "crane" }
+  expect assess(Books { ..books, assets: [truck(2024, 1), crane, crane] }) fails BadAsset {
+    id: "crane",
+    fault: :listed_twice,
+  }
+
+  expect assess(Books { ..books, assets: [crane, truck(2025, 1)] }) fails BadAsset {
+    id: "truck",
+    fault: :not_yet_in_service,
+  }
+
+  early = Loss { year: 2020, amount: 1 }
+  expect assess(Books { ..books, losses: [early, Loss { ..early, year: 2030 }] }) fails BadLoss {
+    year: 2030,
+    fault: :not_earlier,
+  }
 }
 
 test "a return can be filed from the month after its year ends, with or without instalments" {

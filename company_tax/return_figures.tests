@@ -11,9 +11,19 @@ fn ReturnFigures.lines(self) -> List<(AdjustmentKind, Int)> {
   @adjustments.map(line => (line.kind, line.amount))
 }
 
+fn ReturnFigures.labeled_lines(self) -> List<Text> {
+  @adjustments.map(line => "{line.kind} [{line.subject}] {line.amount}")
+}
+
 fn donations(debit: Amount) -> Account {
   Account { name: "Donations", category: "donations", debit }
 }
+
+fn sen_dropped(amount: Int) -> ReturnAdjustment {
+  ReturnAdjustment { kind: :rounding, subject: "Sen dropped", basis: "", amount }
+}
+
+// The figures
 
 test "the sen are dropped, and never rounded up" {
   expect drop_sen(125.99) == 125 and drop_sen(-125.99) == -125
@@ -67,6 +77,13 @@ test "a loss that's used drops its sen" {
   expect figures.taxable_income == 7_000_000_000 and figures.tax == 1_540_000_000
 }
 
+test "a taxable income with sen drops them too, after the tax is worked out" {
+  rules = rules_adding_rows([("rates", "exact,2020,75,0.01,0,0,0,,")])
+  books = Books { ..usual_books(sales: 1.99, costs: 0), regime: "exact" }
+  figures = books.assess(rules).return_figures()
+  expect figures.taxable_income == 1 and figures.tax == 1 and figures.adjustments.is_empty()
+}
+
 test "the credits are added up before their sen are dropped" {
   (paid, credited, due, overpaid) = each(
     (Rupiah(600_000_000.70), 700_000_001, 1_499_999_999, 0),
@@ -97,9 +114,24 @@ test "a listed company's return has no instalment" {
   expect figures.instalment is none
 }
 
-fn sen_dropped(amount: Int) -> ReturnAdjustment {
-  ReturnAdjustment { kind: :rounding, subject: "Sen dropped", basis: "", amount }
+test "the largest loss and the largest credit fit on a return" {
+  figures = figures_of(Books {
+    ..usual_books(sales: 0, costs: largest),
+    prepayments: [Prepayment { kind: "pph_25", amount: largest }],
+  })
+
+  expect figures.accounting_profit == -92_233_720_368_547_758
+  expect figures.lines() == [(:new_loss, 92_233_720_368_547_758)]
+  expect figures.overpaid == 92_233_720_368_547_758
 }
+
+test "a return can have lines that only fit once they've cancelled out" {
+  lines = List.filled(101, donations(largest)) + List.filled(101, income("donations", largest))
+  figures = figures_of(usual_books(more: lines))
+  expect figures.adjustments.size == 202 and figures.fiscal_profit == 10_000_000_000
+}
+
+// The `Sen dropped` lines
 
 test "a return that would be a rupiah short lists that rupiah" {
   figures = figures_of(usual_books(more: [donations(45_000_750.50)]))
@@ -121,76 +153,6 @@ test "what the sen come to can be negative or more than a rupiah" {
 test "adjustments that each come to zero aren't lost together" {
   figures = figures_of(usual_books(more: List.filled(10, donations(0.50))))
   expect figures.accounting_profit == 9_999_999_995 and figures.adjustments == [sen_dropped(5)]
-}
-
-test "a taxable income with sen drops them too, after the tax is worked out" {
-  rules = rules_adding_rows([("rates", "exact,2020,75,0.01,0,0,0,,")])
-  books = Books { ..usual_books(sales: 1.99, costs: 0), regime: "exact" }
-  figures = books.assess(rules).return_figures()
-  expect figures.taxable_income == 1 and figures.tax == 1 and figures.adjustments.is_empty()
-}
-
-test "the largest loss and the largest credit fit on a return" {
-  figures = figures_of(Books {
-    ..usual_books(sales: 0, costs: largest),
-    prepayments: [Prepayment { kind: "pph_25", amount: largest }],
-  })
-
-  expect figures.accounting_profit == -92_233_720_368_547_758
-  expect figures.lines() == [(:new_loss, 92_233_720_368_547_758)]
-  expect figures.overpaid == 92_233_720_368_547_758
-}
-
-test "a return can have lines that only fit once they've cancelled out" {
-  lines = List.filled(101, donations(largest)) + List.filled(101, income("donations", largest))
-  figures = figures_of(usual_books(more: lines))
-  expect figures.adjustments.size == 202 and figures.fiscal_profit == 10_000_000_000
-}
-
-type Category = revenue | deductible_expense | donations | deposit_interest | book_depreciation
-data Entry { category: Category, debit_sen: u32, credit_sen: u32 }
-
-// Strips the sen from the printed amount, as users did by hand.
-fn by_hand(amount: Rupiah) -> Int {
-  amount.text().cut('.').0.to_int() else panic("it's a number")
-}
-
-fn stage_by_hand(start: Rupiah, exact: [Adjustment], end: Rupiah) -> List<(AdjustmentKind, Int)> {
-  stripped = exact.map(line => (line.kind, by_hand(line.amount))).filter(line => line.1 != 0)
-  gap = by_hand(end) - by_hand(start) - stripped.sum(line => line.1)
-  stripped + if gap == 0 { [] } else { [(:rounding, gap)] }
-}
-
-test "a return adds up to each total, with an extra line only where it otherwise wouldn't" (
-  entries: List<Entry>,
-  loss_sen: u32,
-) {
-  books = Books {
-    year: 2024,
-    regime: each("resident", "exact"),
-    accounts: entries.map(entry => Account {
-      name: "Account",
-      category: entry.category.name,
-      debit: Rupiah.units(entry.debit_sen),
-      credit: Rupiah.units(entry.credit_sen),
-    }),
-    losses: [Loss { year: 2021, amount: Rupiah.units(loss_sen) }],
-  }
-
-  result = books.assess(rules_adding_rows([("rates", "exact,2020,22,0.01,0,0,0,,")]))
-  figures = result.return_figures()
-  expect figures.accounting_profit + figures.adjustments.sum(line => line.amount)
-    == figures.taxable_income
-
-  earlier = result.adjustments.filter(line => line.kind is not :loss_used | :new_loss | :rounding)
-  later = result.adjustments.filter(line => line.kind is :loss_used | :new_loss | :rounding)
-  expect figures.lines()
-    == stage_by_hand(result.accounting_profit, earlier, result.fiscal_profit)
-      + stage_by_hand(result.fiscal_profit, later, result.taxable_income)
-}
-
-fn ReturnFigures.labeled_lines(self) -> List<Text> {
-  @adjustments.map(line => "{line.kind} [{line.subject}] {line.amount}")
 }
 
 const loss_with_sen = Loss { year: 2021, amount: 3_000_000_000.60 }
@@ -237,4 +199,46 @@ test "a loss of under a rupiah can leave the sen that are dropped as the only li
   figures = books.assess(rules).return_figures()
   expect figures.fiscal_profit == 10_000_000_000 and figures.adjustments == [sen_dropped(-1)]
   expect figures.taxable_income == 9_999_999_999 and figures.tax == 2_199_999_999
+}
+
+type Category = revenue | deductible_expense | donations | deposit_interest | book_depreciation
+data Entry { category: Category, debit_sen: u32, credit_sen: u32 }
+
+// Strips the sen from the printed amount, as users did by hand.
+fn by_hand(amount: Rupiah) -> Int {
+  amount.text().cut('.').0.to_int() else panic("it's a number")
+}
+
+fn stage_by_hand(start: Rupiah, exact: [Adjustment], end: Rupiah) -> List<(AdjustmentKind, Int)> {
+  stripped = exact.map(line => (line.kind, by_hand(line.amount))).filter(line => line.1 != 0)
+  gap = by_hand(end) - by_hand(start) - stripped.sum(line => line.1)
+  stripped + if gap == 0 { [] } else { [(:rounding, gap)] }
+}
+
+test "a return adds up to each total, with an extra line only where it otherwise wouldn't" (
+  entries: List<Entry>,
+  loss_sen: u32,
+) {
+  books = Books {
+    year: 2024,
+    regime: each("resident", "exact"),
+    accounts: entries.map(entry => Account {
+      name: "Account",
+      category: entry.category.name,
+      debit: Rupiah.units(entry.debit_sen),
+      credit: Rupiah.units(entry.credit_sen),
+    }),
+    losses: [Loss { year: 2021, amount: Rupiah.units(loss_sen) }],
+  }
+
+  result = books.assess(rules_adding_rows([("rates", "exact,2020,22,0.01,0,0,0,,")]))
+  figures = result.return_figures()
+  expect figures.accounting_profit + figures.adjustments.sum(line => line.amount)
+    == figures.taxable_income
+
+  earlier = result.adjustments.filter(line => line.kind is not :loss_used | :new_loss | :rounding)
+  later = result.adjustments.filter(line => line.kind is :loss_used | :new_loss | :rounding)
+  expect figures.lines()
+    == stage_by_hand(result.accounting_profit, earlier, result.fiscal_profit)
+      + stage_by_hand(result.fiscal_profit, later, result.taxable_income)
 }
