@@ -23,18 +23,6 @@ fn run_on(books: Books, output: Str = "report") -> CommandResult {
   run_command("rules - --print {output}", input: json.encode(books))
 }
 
-fn trading_books(
-  regime: Str = "resident",
-  turnover: Amount = 60_000_000_000,
-  costs: Amount = 50_000_000_000,
-) -> Text {
-  accounts: List<Account> = [
-    Account { name: "Sales", category: "revenue", credit: turnover },
-    Account { name: "Costs", category: "deductible_expense", debit: costs },
-  ]
-  json.encode(Books { year: 2024, regime, accounts })
-}
-
 // The van is depreciated by 200,000,000 a year.
 fn books_with_van(bought: time.Year, depreciated: Amount, is_confirmed: Bool = false) -> Books {
   van = Asset {
