@@ -21,35 +21,30 @@ None.
 
 ## Other rules
 
-- Taxable income comes after losses and rounding. Losses used, a new loss and the rounding down are all listed as adjustments, and the subtotal before them is the fiscal profit.
+- A new loss is listed as an adjustment, which brings the taxable income up to zero.
 - Both `Sen dropped` lines look alike. If a return lists no loss or rounding down, as when each is under a rupiah, only its fiscal profit shows which of the two a lone one is.
-- Accounts, rates and prepayments take the tax year's rule, a loss that of the year it arose, and an asset that of the calendar year it went into service.
 - Percentages, depreciation and each step of the relief are rounded to the nearest sen, with a half going away from zero. The tax is then rounded down to whole rupiah.
 - An account's adjustment reverses its balance, whichever side it's on, so releasing a disallowed provision isn't taxed. Adjustments of zero aren't listed.
 - A balance-sheet category can't be irregular or turnover, and such a row is refused.
 - Lines of the trial balance may repeat a name, and just add up. It needn't balance.
-- Names in the books must match the tables exactly, including case. An unknown field in the books is refused.
+- Names in the books must match the tables exactly, including case.
 - Plain spaces around a table's cell are dropped.
 - A book year that starts from January to July is named for the year it starts in, and any other for the year it ends in. Every year has twelve months.
 - Depreciation counts the month an asset goes into service, and not the month of its disposal.
 - Under either method, whatever value is left is written off in the year that the useful life ends, even if earlier years claimed too little. An asset that still has value after that year is refused.
 - An asset's schedule is checked after its other faults. So a new asset with earlier depreciation, or an old one with value left after its life, is refused for that, however small the amount and even if it's confirmed.
-- `is_depreciated_confirmed` stays until it's taken out by hand. The JSON that's printed has it only where it's true.
+- The JSON that's printed has `is_depreciated_confirmed` only where it's true.
 - On a disposal, the proceeds less the tax value are taxed or deducted. If the class's disposals are taxed separately, neither happens.
 - Land, and assets that earn only separately taxed income, are left out of the register. Their book depreciation is still reversed. In the sample tables, the result of selling land or an unregistered building goes under `land_sale_result`, and that of any other unregistered asset under `other_disposal_result`.
 - These are refused: a repeated asset id, an asset that goes into service after the year, a new asset with earlier depreciation, and a disposal outside the year or before the asset's first month.
-- So are a loss from this year or later, and two losses of one year and kind. A loss that has already expired is accepted, and shown as expired. It still needs a row for its year, and so does an asset that's fully depreciated.
-- `new_loss_kind` needs a row in force even in a year with a profit. So if the losses table has no `standard` row, the books have to name a kind.
-- The oldest loss goes first even if a younger one then expires unused. Among losses of one year, the one that expires first goes first.
+- A loss from this year or later is refused, and so are two losses of one year and kind. A loss that has already expired is accepted, and shown as expired. It still needs a row for its year, and so does an asset that's fully depreciated.
+- Among losses of one year, the one that expires first goes first.
 - What's unused of a loss at the end of its last year is shown as expired in that year, and isn't carried.
-- Next year's books keep this year's `first_month`, `regime` and `new_loss_kind`. A company whose longer loss period has ended has to change the kind by hand, so the report's list of losses shows each one's kind.
-- Only assets, losses and the new instalment are carried into next year. Overpaid tax is reported, since Indonesia refunds it.
-- The caller applies the limit on credit for foreign tax (Article 24), and enters the amount that may be credited. The library only keeps it from being refunded.
+- Overpaid tax is reported and isn't carried into next year, since Indonesia refunds it.
 - Non-refundable credits are set against the tax before refundable ones, in the order listed. What's over is lost.
 - Turnover of zero or less gets the whole relief. In the sample tables, a gain on a disposal isn't turnover, though other income is.
 - Each line of the trial balance is its own irregular item. An irregular account is left out of the projected turnover even if its item is zero, as an exempt one's is.
 - A regular profit below zero is shown as it is. No losses come off it, and the projected income is zero.
-- A `filed` before the next book year is refused even if there are no instalments. A late one, however late, counts as the `return_month`.
-- Tax years run from 1 to 9998, and a total, including one for instalments, can be up to about 92 quadrillion rupiah.
+- A `filed` before the next book year is refused even if there are no instalments.
 - No month after 9999-12 can be written. So if the tax year is 9998 and `first_month` is from 2 to 7, the year is assessed with no instalments, and the report says so.
 - The report wraps a label that's over 72 columns wide, and its figures go on the first line.
